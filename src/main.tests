@@ -1,17 +1,29 @@
-// These tests run the real server on a simulated network, disk and clock.
-import server/scenarios { anonymous }
-import ./scenes { log_in, sign_up }
+// Tests that try every route. Each feature's own scenes are beside its routes.
+import server/access_test { Customer }
+import server/request_search
+import server/scenarios
+import ./scenes { log_in, sign_up, with_server }
 
-fn with_server(scene: fn()) { scenarios.run(main, settings: scenes.admin_settings, scene) }
+with scenarios
 
-test "only an administrator classifies a category" with scenarios {
-  with_server(() => {
-    eligible = `{"class":"eligible"}`
-    expect anonymous().put("/categories/bread", eligible).status() == 401
-    expect sign_up("ann").put("/categories/bread", eligible).status() == 403
+fn set_up_customer(name: Str) -> Customer {
+  (admin, owner, spare) = (log_in("root"), sign_up(name), log_in(name))
+  _ = admin.put("/categories/bread", `{"class":"eligible"}`)
+  Customer {
+    people: [owner],
+    staff: [admin],
+    staff_only: ["PUT DELETE /categories/*"],
+    leavers: [(spare, spare.new_request("POST", "/logout", ""))],
+  }
+}
 
-    admin = log_in("root")
-    expect admin.put("/categories/%20Pain%2FBl%C3%89", eligible).text_at("category") == "pain/blé"
-    expect admin.put("/categories/%20", eligible).status() == 400
-  })
+test "each route keeps owners apart" {
+  set_time_limit(5m)
+  access_test.run(with_server, set_up_customer, [:shared("GET /categories")])
+}
+
+// This sends thousands of generated requests, and fails if one breaks a rule in state.stet, causes
+// a panic or gets a 500.
+test "no sequence of requests breaks a rule" (seed: request_search.Seed) {
+  request_search.run(with_server, seed, set_up_customer)
 }

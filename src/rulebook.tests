@@ -1,0 +1,31 @@
+import server/scenarios { anonymous }
+import ./scenes { log_in, sign_up, with_server }
+
+with scenarios
+
+const eligible = `{"class":"eligible"}`
+
+test "only an administrator classifies a category" {
+  with_server(() => {
+    expect anonymous().put("/categories/bread", eligible).status() == 401
+    expect sign_up("ann").put("/categories/bread", eligible).status() == 403
+
+    admin = log_in("root")
+    expect admin.put("/categories/%20Pain%2FBl%C3%89", eligible).text_at("category") == "pain/blé"
+    expect admin.put("/categories/%20", eligible).status() == 400
+  })
+}
+
+test "an owner can page through the categories that haven't been withdrawn" {
+  with_server(() => {
+    (admin, ann) = (log_in("root"), sign_up("ann"))
+    for name in ["soup", "bread", "cake"] { _ = admin.put("/categories/{name}", eligible) }
+    expect admin.delete("/categories/CAKE").status() == 204
+    expect admin.delete("/categories/cake").status() == 404
+
+    first = ann.get("/categories?limit=1")
+    expect first.json_at("items") == `[{"category":"bread","class":"eligible"}]`
+    rest = ann.get("/categories?from={first.text_at("next")}")
+    expect rest.body == `{"items":[{"category":"soup","class":"eligible"}],"next":null}`
+  })
+}
