@@ -2,11 +2,9 @@
 import server/saved_state { Tx }
 import server/store
 import ./access { Role }
-import ./sales { Class }
+import ./sales { Categories }
 
-pub type State {
-  pub categories: store.Table<Text, Class> = store.Table(),  // by `sales.category_key`
-}
+pub type State { pub categories: Categories = store.Table() }
 
 pub State is store.Tables
 
