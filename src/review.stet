@@ -1,0 +1,145 @@
+// Decides a shop's standing from its sales mix. A shop is judged on its last year as a whole,
+// weighted by sales, which is what smooths the seasons.
+import json { Json }
+import time { YearMonth }
+import ./sales { Mix }
+
+pub type Percent = Int where 1 <= it <= 100
+
+// One month is no probation at all, and a review sees only twelve.
+pub type ProbationMonths = Int where 2 <= it <= 12
+
+// What the administrators ask of one trade. The percentages are shares of eligible sales.
+pub data Policy {
+  minimum_percent: Percent,
+  full_percent: Percent,
+  probation_months: ProbationMonths,
+} where minimum_percent <= full_percent, "minimum_percent can't be above full_percent"
+
+pub Policy is Json
+
+pub type Standing =
+  | pending               // It has no sales to be judged on.
+  | refused               // It has never reached the minimum.
+  | probation(YearMonth)  // This is the first month that counts toward it.
+  | eligible_only
+  | full
+  | ended  // It was accepted once.
+
+pub fn Standing.is_established(self) -> Bool { self is :eligible_only | :full }
+
+pub fn Standing.is_accepted(self) -> Bool { self is :probation(_) | :eligible_only | :full }
+
+// `year_before` is the same month of the previous year, which shows what's usual for the season.
+pub data Month { month: YearMonth, mix: Mix, year_before: Mix? = none }
+
+// A shop's latest months, oldest first.
+pub type Year = List<Month> where it.size <= 12
+
+// Whether these sales, taken together, are at least `percent` eligible.
+spec fn has_share(mixes: [Mix], percent: Int) -> Bool {
+  total = mixes.sum(mix => mix.total_cents)
+  total > 0 and 100 * mixes.sum(mix => mix.eligible_cents) >= percent * total
+}
+
+spec fn mixes_of(months: [Month]) -> [Mix] { months.map(month => month.mix) }
+
+spec fn all_but(year: [Month], at: Int) -> [Mix] {
+  if 0 <= at < year.size { mixes_of(year[..at]) + mixes_of(year[at + 1..]) } else { mixes_of(year) }
+}
+
+// Whether the shop would have had the share if that month were left out, or had been as it was the
+// year before.
+spec fn is_to_blame(year: [Month], at: Int, percent: Int) -> Bool {
+  has_share(all_but(year, at), percent)
+    or (year.get(at)?.year_before is some(usual)
+      and has_share(all_but(year, at) + [usual], percent))
+}
+
+pub fn next_standing(previous: Standing, year: Year, policy: Policy) -> Standing {
+  spec has_minimum = has_share(mixes_of(year), policy.minimum_percent)
+  spec has_full = has_share(mixes_of(year), policy.full_percent)
+
+  // One unusual month can't end an established shop's acceptance, however large or small it is.
+  claim every at in 0..year.size {
+    if previous.is_established() and is_to_blame(year, at, policy.minimum_percent) {
+      result.is_established()
+    }
+  }
+
+  claim if year.is_empty() { result == previous }
+  claim if not year.is_empty() {
+    // A shop with the minimum share is accepted, and one without it only if one month is to blame.
+    result.is_accepted()
+      == (has_minimum
+        or (previous.is_established()
+          and any at in 0..year.size { is_to_blame(year, at, policy.minimum_percent) }))
+  }
+
+  // Full acceptance is for just the established shops that have the full share.
+  claim if not year.is_empty() { (result == :full) == (result.is_established() and has_full) }
+
+  // The only way to become established is to serve the whole probation.
+  claim if not previous.is_established() {
+    result.is_established()
+      == (has_minimum
+        and previous is :probation(since)
+        and year.count(it => it.month >= since and it.mix.total_cents > 0)
+          >= policy.probation_months)
+  }
+
+  latest = year.last() else return previous
+  whole = share_of(year)
+  if not whole.reaches(policy.minimum_percent) {
+    if previous is :pending | :refused { return :refused }
+    is_spared = previous.is_established() and has_unusual_month(year, policy.minimum_percent)
+    return if is_spared { :eligible_only } else { :ended }
+  }
+
+  earned: Standing = if whole.reaches(policy.full_percent) { :full } else { :eligible_only }
+  match previous {
+    :pending | :refused | :ended => :probation(latest.month)
+    :probation(since) => {
+      served = year.count(it => it.month >= since and it.mix.total_cents > 0)
+      if served >= policy.probation_months { earned } else { previous }
+    }
+    :eligible_only | :full => earned
+  }
+}
+
+// A month can sink a shop by what it sold, as with a wine fair, or by what it didn't, as when a
+// seaside shop is shut in August. Leaving it out excuses the first, and last year's the second.
+fn has_unusual_month(year: Year, percent: Percent) -> Bool {
+  claim result == any at in 0..year.size { is_to_blame(year, at, percent) }
+
+  whole = share_of(year)
+  for month in year {
+    others = whole.minus(month.mix)
+    if others.reaches(percent) { return true }
+    if month.year_before is some(usual) and others.plus(usual).reaches(percent) { return true }
+  }
+
+  false
+}
+
+// The eligible part of some sales, in cents, so that nothing is rounded.
+data Share { eligible: Int, total: Int }
+
+fn share_of(year: Year) -> Share {
+  Share {
+    eligible: year.sum(it => it.mix.eligible_cents),
+    total: year.sum(it => it.mix.total_cents),
+  }
+}
+
+fn Share.plus(self, mix: Mix) -> Share {
+  Share { eligible: @eligible + mix.eligible_cents, total: @total + mix.total_cents }
+}
+
+fn Share.minus(self, mix: Mix) -> Share {
+  Share { eligible: @eligible - mix.eligible_cents, total: @total - mix.total_cents }
+}
+
+fn Share.reaches(self, percent: Percent) -> Bool {
+  @total > 0 and 100 * @eligible >= percent * @total
+}
