@@ -12,14 +12,17 @@ fn set_up_customer(name: Str) -> Customer {
   Customer {
     people: [owner],
     staff: [admin],
-    staff_only: ["PUT DELETE /categories/*"],
+    staff_only: ["PUT DELETE /categories/*", "PUT /trades/*"],
     leavers: [(spare, spare.new_request("POST", "/logout", ""))],
   }
 }
 
 test "each route keeps owners apart" {
   set_time_limit(5m)
-  access_test.run(with_server, set_up_customer, [:shared("GET /categories")])
+  access_test.run(with_server, set_up_customer, [
+    :shared("GET /categories"),
+    :shared("GET /trades"),
+  ])
 }
 
 // This sends thousands of generated requests, and fails if one breaks a rule in state.stet, causes

@@ -5,13 +5,17 @@ import server/http { Request, Response, SignedIn }
 import server/verbs { Verbs }
 import ./access { Admin }
 import ./paging { Listing, Wanted }
+import ./review { Policy }
 import ./sales { Category, Class }
 import ./state { database }
+import ./trades { Policies, Trade }
 
 pub fn add_routes(edit router: http.Router<Text>) {
   router.read("GET /categories", list_categories)
   router.write("PUT /categories/:name*", classify)
   router.write("DELETE /categories/:name*", unclassify)
+  router.read("GET /trades", show_policies)
+  router.write("PUT /trades/:trade", set_policy)
 }
 
 data Classification is Json { class: Class }
@@ -48,5 +52,14 @@ fn unclassify(admin: Admin, request: Request, name: http.WithSlashes) -> Respons
     if not state.categories.has(key) { fail error.not_found() }
     state.categories.remove(key)
     http.empty(204)
+  })
+}
+
+fn show_policies(_: SignedIn<Text>) -> Policies { database.state().policies }
+
+fn set_policy(admin: Admin, request: Request, trade: Trade, policy: Policy) -> Response {
+  database.write(request, admin, (state, _) => {
+    state.policies.of(trade) = policy
+    http.json_of(200, policy)
   })
 }

@@ -29,3 +29,17 @@ test "an owner can page through the categories that haven't been withdrawn" {
     expect rest.body == `{"items":[{"category":"soup","class":"eligible"}],"next":null}`
   })
 }
+
+test "an administrator sets one trade's thresholds" {
+  with_server(() => {
+    (admin, ann) = (log_in("root"), sign_up("ann"))
+    policy = `{"minimum_percent":40,"full_percent":60,"probation_months":6}`
+    expect ann.put("/trades/grocer", policy).status() == 403
+    expect admin.put("/trades/florist", policy).status() == 404
+    expect admin.put("/trades/grocer", policy.replace("40", "61")).status() == 400
+    expect admin.put("/trades/grocer", policy).status() == 200
+
+    expect ann.get("/trades").json_at("grocer") == policy
+    expect ann.get("/trades").int_at("bakery.full_percent") == 80
+  })
+}

@@ -25,4 +25,5 @@ fn sample_state() -> State {
 test "only administrators set the rules" {
   expect needs_admin(state => state.categories.put("wine", :eligible))
   expect needs_admin(state => state.categories.remove("bread"))
+  expect needs_admin(state => state.policies.grocer.probation_months = 2)
 }
