@@ -1,5 +1,10 @@
 // Who may do what. Handlers don't test the caller themselves.
-import server/http
+import error
+import server/http { SignedIn }
+import server/store
+import ./paging { Wanted }
+import ./shop { Shop }
+import ./state { State }
 
 // A higher rank includes the lower ones. Ranks are saved with the accounts, so they can't change.
 pub table Role | rank: Int {
@@ -10,3 +15,31 @@ pub table Role | rank: Int {
 
 // A route that takes this is only for administrators.
 pub type Admin = http.Staff<Text>
+
+pub fn is_admin(caller: SignedIn<Text>) -> Bool { caller.role >= Role.admin.rank }
+
+// Someone else's shop gets 404, as if it didn't exist.
+pub fn shop(state: State, caller: SignedIn<Text>, id: Str) -> Shop {
+  claim succeeds
+    == (state.shops.row(id) is some(found)
+      and (found.owner_id == caller.id or caller.role >= Role.admin.rank))
+
+  found = error.found(state.shops.get(id))
+  if found.owner_id != caller.id and not is_admin(caller) { fail error.not_found() }
+  found
+}
+
+// A page of the shops that the caller may see.
+pub fn shop_page<T: Owned>(
+  state: State,
+  caller: SignedIn<Text>,
+  wanted: Wanted,
+  to_item: fn(Text, Shop) -> T,
+) -> store.Page<T> {
+  if is_admin(caller) {
+    return state.shops.all().page<T>(wanted.from, wanted.limit, (id, row) => to_item(id, row))
+  }
+
+  own = state.shops.all_with_key(it => it.owner, caller.id)
+  own.page<T>(wanted.from, wanted.limit, (id, row) => to_item(id, row))
+}

@@ -11,11 +11,13 @@ import server/saved_state
 import ./access { Role }
 import ./accounts
 import ./rulebook
+import ./shops
 import ./state { database }
 
 fn add_routes(edit router: http.Router<Text>) {
   accounts.add_routes(edit router)
   rulebook.add_routes(edit router)
+  shops.add_routes(edit router)
   router.health("/healthz", () => true)
 }
 

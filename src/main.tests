@@ -2,17 +2,19 @@
 import server/access_test { Customer }
 import server/request_search
 import server/scenarios
-import ./scenes { log_in, sign_up, with_server }
+import ./scenes { log_in, new_bakery, sign_up, with_server }
 
 with scenarios
 
 fn set_up_customer(name: Str) -> Customer {
   (admin, owner, spare) = (log_in("root"), sign_up(name), log_in(name))
   _ = admin.put("/categories/bread", `{"class":"eligible"}`)
+  number = name.bytes.sum(b => Int(b))
+  _ = new_bakery(admin, name, number)
   Customer {
     people: [owner],
     staff: [admin],
-    staff_only: ["PUT DELETE /categories/*", "PUT /trades/*"],
+    staff_only: ["PUT DELETE /categories/*", "PUT /trades/*", "POST /shops"],
     leavers: [(spare, spare.new_request("POST", "/logout", ""))],
   }
 }

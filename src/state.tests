@@ -19,11 +19,28 @@ fn needs_admin(make_edit: fn(edit State)) -> Bool {
 fn sample_state() -> State {
   var state = State {}
   state.categories.put("bread", :eligible)
+  for owner in ["ann", "bo"] { state.shops.put("{owner}'s", sample_shop(owner)) }
   state
+}
+
+fn sample_shop(owner: Str) -> Shop {
+  siret = owner.size.zero_pad(14)
+  Shop { owner_id: owner, name: "Au Bon Pain", siret, trade: :bakery, opened_at: Moment.epoch() }
 }
 
 test "only administrators set the rules" {
   expect needs_admin(state => state.categories.put("wine", :eligible))
   expect needs_admin(state => state.categories.remove("bread"))
   expect needs_admin(state => state.policies.grocer.probation_months = 2)
+}
+
+test "only administrators register shops" {
+  expect needs_admin(state => state.shops.put("new", sample_shop("cyril")))
+}
+
+test "a shop is never removed, or given to another owner" {
+  expect not is_allowed(:admin, state => state.shops.remove("bo's"))
+  expect not is_allowed(:admin, state => {
+    _ = state.shops.update("bo's", it => it.owner_id = "ann")
+  })
 }
