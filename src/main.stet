@@ -8,16 +8,19 @@ import server/config
 import server/http
 import server/members
 import server/saved_state
+import server/saved_state_disk
 import ./access { Role }
 import ./accounts
 import ./rulebook
 import ./shops
 import ./state { database }
+import ./summaries
 
 fn add_routes(edit router: http.Router<Text>) {
   accounts.add_routes(edit router)
   rulebook.add_routes(edit router)
   shops.add_routes(edit router)
+  summaries.add_routes(edit router)
   router.health("/healthz", () => true)
 }
 
@@ -33,7 +36,7 @@ pub fn main() {
 
   // Check the settings first, since opening the data may upgrade it, and that can't be undone.
   http_config.validate(host)
-  with saved_state.Store = database.open() {
+  with saved_state.Store = saved_state_disk.open(database) {
     members.add_admin_from_env("ADMIN_NAME", "ADMIN_PASSWORD", database, Role.admin.rank)
     cores.each(config.core_count(port), _ => {
       http.serve(

@@ -10,7 +10,8 @@ fn set_up_customer(name: Str) -> Customer {
   (admin, owner, spare) = (log_in("root"), sign_up(name), log_in(name))
   _ = admin.put("/categories/bread", `{"class":"eligible"}`)
   number = name.bytes.sum(b => Int(b))
-  _ = new_bakery(admin, name, number)
+  shop = new_bakery(admin, name, number)
+  for month in ["2026-11", "2026-12", "2027-01"] { _ = scenes.report(owner, shop, month) }
   Customer {
     people: [owner],
     staff: [admin],

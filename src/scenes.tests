@@ -1,7 +1,7 @@
 // Steps that the tests of the whole server share. It runs on a simulated network, disk and clock,
 // which starts on 2027-03-01 just after 09:00 UTC.
 import json
-import server/scenarios { TestClient, anonymous, as_user }
+import server/scenarios { Reply, TestClient, anonymous, as_user }
 import ./main
 
 pub fn with_server(scene: fn()) {
@@ -24,4 +24,34 @@ pub fn new_bakery(admin: TestClient, owner: Str, number: Int) -> Text {
     .put("siret", number.zero_pad(14))
     .put("trade", "bakery")
   admin.post("/shops", shop.finish()).text_at("id")
+}
+
+// Bread is eligible and wine isn't. Ann and Bo each have a bakery, which hasn't reported yet.
+pub data Network { admin: TestClient, ann: TestClient, bo: TestClient, anns: Text, bos: Text }
+
+pub fn with_network(scene: fn(Network)) {
+  with_server(() => {
+    (admin, ann, bo) = (log_in("root"), sign_up("ann"), sign_up("bo"))
+    _ = admin.put("/categories/bread", `{"class":"eligible"}`)
+    _ = admin.put("/categories/wine", `{"class":"ineligible"}`)
+    scene(Network {
+      admin,
+      ann,
+      bo,
+      anns: new_bakery(admin, "ann", 1),
+      bos: new_bakery(admin, "bo", 2),
+    })
+  })
+}
+
+fn lines(bread: Int, wine: Int) -> List<Line> {
+  [Line { category: "bread", cents: bread }, Line { category: "wine", cents: wine }]
+}
+
+// Unlike the server's own, this can hold a line that the server has to refuse.
+data Line is json.Json { category: Text, cents: Int }
+
+pub fn report(client: TestClient, shop: Str, month: Str, bread: Int = 100, wine: Int = 0) -> Reply {
+  summary = json.object().put("lines", lines(bread, wine))
+  client.put("/shops/{shop}/summaries/{month}", summary.finish())
 }

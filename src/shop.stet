@@ -1,4 +1,9 @@
-// A shop: one branch, under one owner.
+// A shop: one branch, under one owner, and what it could accept at each moment.
+import json { Json }
+import time { YearMonth }
+import ./calendar
+import ./review { Standing }
+import ./timeline { Timeline }
 import ./trades { Trade }
 
 pub type Name = Text
@@ -7,4 +12,67 @@ pub type Name = Text
 // The number that France gives each branch of a business.
 pub type Siret = Text where it.size == 14 and it.bytes.all(b => b.is_digit()), "must be 14 digits"
 
-pub data Shop { owner_id: Text, name: Name, siret: Siret, trade: Trade, opened_at: Moment }
+// A standing lapses by itself, so no job has to notice that a shop has stopped reporting.
+pub data Status { standing: Standing, lapses_at: Moment }
+
+pub data Shop {
+  owner_id: Text,
+  name: Name,
+  siret: Siret,
+  trade: Trade,
+  opened_at: Moment,
+  judged_from: YearMonth,           // Earlier sales say nothing about it.
+  latest_month: YearMonth? = none,  // of its summaries
+  statuses: Timeline<Status> = Timeline(),
+}
+
+// What a shop may take vouchers for.
+pub type Acceptance = nothing | eligible_items | everything
+pub Acceptance is Json
+
+pub table acceptance_for(standing: Standing) -> Acceptance {
+  :pending or :refused or :ended  => :nothing
+  :probation(_) or :eligible_only => :eligible_items
+  :full                           => :everything
+}
+
+pub fn Shop.acceptance_at(self, moment: Moment) -> Acceptance {
+  claim if @statuses.at(moment) is some(current) and moment < current.lapses_at {
+    (result == :everything) == (current.standing == :full)
+      and (result != :nothing) == current.standing.is_accepted()
+  } else {
+    result == :nothing
+  }
+
+  status = @statuses.at(moment) else return :nothing
+  if moment < status.lapses_at { acceptance_for(status.standing) } else { :nothing }
+}
+
+pub fn Shop.standing(self) -> Standing { @statuses.entries.last()?.value.standing else :pending }
+
+pub fn Shop.set_status(edit self, now: Moment, status: Status) {
+  // What the shop could accept in the past stays as it was.
+  claim every moment: Moment {
+    if moment < now { @acceptance_at(moment) == (old self).acceptance_at(moment) }
+  }
+
+  claim @standing() == status.standing
+
+  latest = @statuses.entries.last()
+  if latest?.value == status { return }
+
+  // The new status has to be the last one, even if the clock has been set back.
+  @statuses.set(max(now, latest?.since else now), status)
+}
+
+// A month's summary keeps a standing alive for three more months, so one can be late or forgotten.
+pub fn lapses_after(month: YearMonth) -> Moment { calendar.start_of(calendar.shift(month, 4)) }
+
+// A shop reports every month in turn, so that it can't leave out the bad ones.
+pub fn Shop.is_next_month(self, month: YearMonth) -> Bool {
+  if @latest_month is some(latest) {
+    latest.months_until(month) == 1
+  } else {
+    month >= @judged_from
+  }
+}

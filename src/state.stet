@@ -1,8 +1,9 @@
 // The stored data, and the rules that every change to it has to follow.
+import time { YearMonth }
 import server/saved_state { Tx }
 import server/store
 import ./access { Role }
-import ./sales { Categories }
+import ./sales { Categories, Lines }
 import ./shop { Shop }
 import ./trades { Policies }
 
@@ -15,10 +16,14 @@ pub ShopIndexes is store.Indexes<Text, Shop> {
   }
 }
 
+// The lines are kept as they were sent, since each review classifies them afresh.
+pub data Summary { lines: Lines }
+
 pub type State {
   pub categories: Categories = store.Table(),
   pub policies: Policies = Policies {},
   pub shops: store.Table<Text, Shop, store.InMemory, ShopIndexes> = store.Table(),
+  pub summaries: store.Table<(Text, YearMonth), Summary, store.OnDisk> = store.Table(),  // by shop
 }
 
 pub State is store.Tables
@@ -31,7 +36,7 @@ pub State is saved_state.Stored {
   // This runs after every change, whichever route made it. If a rule is broken, nothing is saved.
   fn rules(before: State, after: State, edit tx: Tx) {
     // A new table won't compile until it's listed here.
-    State { categories, policies, shops } = after
+    State { categories, policies, shops, summaries } = after
     is_admin = tx.role >= Role.admin.rank
 
     same_rules =
@@ -46,5 +51,21 @@ pub State is saved_state.Stored {
     })
 
     tx.guard_rule("a shop is never removed, or given to another owner", same_owners)
+
+    only_own_shops = shops.all_old_rows(before.shops, shop => shop.owner_id == tx.user_id)
+      and summaries.all_changes(before.summaries, ((shop_id, _), was, _) => {
+        was is none and shops.get(shop_id)?.owner_id == tx.user_id
+      })
+
+    tx.guard_rule(
+      "an owner only adds summaries, and for their own shops",
+      is_admin or only_own_shops,
+    )
+
+    start_pending = shops.all_changes(before.shops, (_, was, now) => {
+      was is not none or (now is some(shop) and shop.statuses.entries.is_empty())
+    })
+
+    tx.guard_rule("a new shop starts with no approval", start_pending)
   }
 }

@@ -1,5 +1,6 @@
 // These tests break each rule in `State.rules` on purpose. The routes never do, so nothing else
 // would notice if a rule were weakened or removed.
+import ./shop { Status }
 
 // Returns whether the rules let Ann make this edit, when she has this role.
 fn is_allowed(role: Role, make_edit: fn(edit State)) -> Bool {
@@ -16,16 +17,25 @@ fn needs_admin(make_edit: fn(edit State)) -> Bool {
     and not is_allowed(:owner, make_edit)
 }
 
+const january = YearMonth { year: 2027, month: 1 }
+
 fn sample_state() -> State {
   var state = State {}
   state.categories.put("bread", :eligible)
   for owner in ["ann", "bo"] { state.shops.put("{owner}'s", sample_shop(owner)) }
+  state.summaries.put(("ann's", january), Summary { lines: [] })
   state
 }
 
 fn sample_shop(owner: Str) -> Shop {
-  siret = owner.size.zero_pad(14)
-  Shop { owner_id: owner, name: "Au Bon Pain", siret, trade: :bakery, opened_at: Moment.epoch() }
+  Shop {
+    owner_id: owner,
+    name: "Au Bon Pain",
+    siret: owner.size.zero_pad(14),
+    trade: :bakery,
+    opened_at: Moment.epoch(),
+    judged_from: january,
+  }
 }
 
 test "only administrators set the rules" {
@@ -43,4 +53,20 @@ test "a shop is never removed, or given to another owner" {
   expect not is_allowed(:admin, state => {
     _ = state.shops.update("bo's", it => it.owner_id = "ann")
   })
+}
+
+test "an owner only adds summaries, and for their own shops" {
+  (february, empty) = (YearMonth { year: 2027, month: 2 }, Summary { lines: [] })
+  expect is_allowed(:owner, state => state.summaries.put(("ann's", february), empty))
+  expect needs_admin(state => state.summaries.put(("bo's", february), empty))
+  expect needs_admin(state => state.summaries.remove(("ann's", january)))
+  expect needs_admin(state => {
+    _ = state.shops.update("bo's", it => it.latest_month = january)
+  })
+}
+
+test "a new shop starts with no approval" {
+  var shop = sample_shop("cyril")
+  shop.set_status(Moment.epoch(), Status { standing: :full, lapses_at: Moment.epoch() + 1h })
+  expect not is_allowed(:admin, state => state.shops.put("new", shop))
 }

@@ -10,6 +10,8 @@ pub type Timeline<T> { pub readonly entries: List<Entry<T>> = [] }
 pub Timeline<T: store.Row> is store.Row
 pub Timeline is Equal
 
+pub fn Timeline.new<T>() -> Timeline<T> { Timeline {} }
+
 // Returns none for a moment before the first entry.
 pub fn Timeline.at<T: Copy + Equal>(self, moment: Moment) -> T? {
   claim (result is none) == @entries.all(entry => moment < entry.since)

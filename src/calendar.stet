@@ -1,0 +1,14 @@
+// Months begin and end at midnight in Paris.
+import time { YearMonth }
+import zone
+
+const paris: zone.Zone = zone.parse_posix("CET-1CEST,M3.5.0,M10.5.0/3") else panic("that's a zone")
+
+pub fn month_at(moment: Moment) -> YearMonth { paris.to_local(moment).date.year_month() }
+
+pub fn start_of(month: YearMonth) -> Moment { paris.start_of_day(month.first_day()) }
+
+// This is for months near the clock's own, and not for one that a client has only named.
+pub fn shift(month: YearMonth, months: Int) -> YearMonth {
+  month.plus_months(months) else panic("the clock is far from the years 0 and 9999")
+}
