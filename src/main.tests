@@ -12,10 +12,16 @@ fn set_up_customer(name: Str) -> Customer {
   number = name.bytes.sum(b => Int(b))
   shop = new_bakery(admin, name, number)
   for month in ["2026-11", "2026-12", "2027-01"] { _ = scenes.report(owner, shop, month) }
+  _ = scenes.report(admin, shop, "2027-01", wine: 5)
   Customer {
     people: [owner],
     staff: [admin],
-    staff_only: ["PUT DELETE /categories/*", "PUT /trades/*", "POST /shops"],
+    staff_only: [
+      "PUT DELETE /categories/*",
+      "PUT /trades/*",
+      "POST /shops",
+      "POST /shops/:id/review",
+    ],
     leavers: [(spare, spare.new_request("POST", "/logout", ""))],
   }
 }

@@ -17,6 +17,7 @@ pub fn add_routes(edit router: http.Router<Text>) {
   router.write("POST /shops", register)
   router.read("GET /shops", list)
   router.read("GET /shops/:id", show)
+  router.read("GET /shops/:id/history", show_history)
 }
 
 pub data ShopView {
@@ -98,4 +99,18 @@ fn list(caller: SignedIn<Text>, request: Request, wanted: Wanted) -> Listing<Sho
 
 fn show(caller: SignedIn<Text>, request: Request, id: Str) -> ShopView {
   view(id, database.read(request, state => access.shop(state, caller, id)), Clock.now())
+}
+
+data StatusView is Json { since: Moment, standing: Text, lapses_at: Moment }
+data History is Json { items: List<StatusView> }
+
+fn show_history(caller: SignedIn<Text>, request: Request, id: Str) -> History {
+  shop = database.read(request, state => access.shop(state, caller, id))
+  items = shop.statuses.entries.map(entry => StatusView {
+    since: entry.since,
+    standing: standing_name(entry.value.standing),
+    lapses_at: entry.value.lapses_at,
+  })
+
+  History { items }
 }

@@ -4,15 +4,19 @@ import json { Json }
 import time { YearMonth }
 import server/http { Request, Response, SignedIn }
 import server/verbs { Verbs }
-import ./access
+import ./access { Admin }
 import ./calendar
+import ./paging { Listing, Wanted }
 import ./review { Month, Year }
-import ./sales { Lines, Mix }
+import ./sales { Class, Lines, Mix }
 import ./shop { Shop, Status, lapses_after }
 import ./shops
 import ./state { database, State, Summary }
 
 pub fn add_routes(edit router: http.Router<Text>) {
+  router.read("GET /shops/:id/summaries", list)
+  router.read("GET /shops/:id/summaries/:month", show)
+  router.write("POST /shops/:id/review", review_now)
   router.with(http.Options { max_body: 1 << 20 }, group => {
     group.write("PUT /shops/:id/summaries/:month", submit)
   })
@@ -29,17 +33,21 @@ fn submit(
 ) -> Response {
   database.write(request, caller, (state, tx) => {
     var shop = access.shop(state, caller, id)
-    if state.summaries.get((id, month)) is some(earlier) {
-      if earlier.lines == new.lines { return http.json_of(200, shops.view(id, shop, tx.now)) }
-      fail error.conflict("that month has already been reported", code: "already_reported")
+    earlier = state.summaries.get((id, month))
+    if earlier?.lines == new.lines { return http.json_of(200, shops.view(id, shop, tx.now)) }
+
+    is_correction = earlier is not none
+    if not is_correction {
+      check_new_month(shop, month, tx.now)
+      shop.latest_month = month
+    } else if not access.is_admin(caller) {
+      fail error.conflict("only an administrator can correct a month", code: "already_reported")
     }
 
-    check_new_month(shop, month, tx.now)
-    state.summaries.insert((id, month), Summary { lines: new.lines })
-    shop.latest_month = month
+    state.summaries.put((id, month), Summary { lines: new.lines })
     reassess(state, id, edit shop, tx.now)
     state.shops.put(id, shop)
-    http.json_of(201, shops.view(id, shop, tx.now))
+    http.json_of(if is_correction { 200 } else { 201 }, shops.view(id, shop, tx.now))
   })
 }
 
@@ -51,6 +59,16 @@ fn check_new_month(shop: Shop, month: YearMonth, now: Moment) {
   if not shop.is_next_month(month) {
     fail error.conflict("that isn't the shop's next month to report", code: "month_out_of_turn")
   }
+}
+
+// New rules otherwise reach a shop with its next summary.
+fn review_now(admin: Admin, request: Request, id: Str) -> Response {
+  database.write(request, admin, (state, tx) => {
+    var shop = error.found(state.shops.get(id))
+    reassess(state, id, edit shop, tx.now)
+    state.shops.put(id, shop)
+    http.json_of(200, shops.view(id, shop, tx.now))
+  })
 }
 
 // Reviews the shop under the rules as they are now.
@@ -72,4 +90,37 @@ fn year_through(state: State, id: Str, latest: YearMonth) -> Year {
 fn mix_in(state: State, id: Str, month: YearMonth) -> Mix? {
   summary = try state.summaries.get((id, month))
   sales.mix_of(summary.lines, state.categories)
+}
+
+data MonthView is Json { month: YearMonth, mix: Mix }
+
+fn list(caller: SignedIn<Text>, request: Request, id: Str, wanted: Wanted) -> Listing<MonthView> {
+  database.read(request, state => {
+    _ = access.shop(state, caller, id)
+    rows = state.summaries.all().under(id).reversed()
+    Listing(rows.page(wanted.from, wanted.limit, ((_, month), summary) => {
+      MonthView { month, mix: sales.mix_of(summary.lines, state.categories) }
+    }))
+  })
+}
+
+data LineView { category: Text?, cents: Int, class: Class? }
+LineView is Json { writes_null = true }
+
+data SummaryView is Json { month: YearMonth, mix: Mix, lines: List<LineView> }
+
+fn show(caller: SignedIn<Text>, request: Request, id: Str, month: YearMonth) -> SummaryView {
+  database.read(request, state => {
+    _ = access.shop(state, caller, id)
+    summary = error.found(state.summaries.get((id, month)))
+    lines = summary.lines.map(line => {
+      LineView {
+        category: line.category,
+        cents: line.cents,
+        class: sales.classify(line, state.categories),
+      }
+    })
+
+    SummaryView { month, mix: sales.mix_of(summary.lines, state.categories), lines }
+  })
 }

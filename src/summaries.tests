@@ -78,3 +78,51 @@ test "a review looks at twelve months, and at the year before for an unusual one
     expect standings[24] == "ended"
   })
 }
+
+test "an administrator's correction is reviewed, and the shop's history shows both decisions" {
+  with_network(network => {
+    (ann, shop) = (network.ann, network.anns)
+    _ = report(ann, shop, "2027-02", bread: 1, wine: 10)
+    scenarios.wait(1s)
+    corrected = report(network.admin, shop, "2027-02", bread: 100, wine: 10)
+    expect corrected.status() == 200 and corrected.text_at("standing") == "probation"
+
+    history = ann.get("/shops/{shop}/history")
+    expect history.int_at("items.size") == 2
+    expect history.text_at("items.0.standing") == "refused"
+    expect history.text_at("items.1.standing") == "probation"
+  })
+}
+
+test "a review classifies old months under today's rules, and repeating it serves no probation" {
+  with_network(network => {
+    (admin, ann, shop) = (network.admin, network.ann, network.anns)
+    _ = ann.put("/shops/{shop}/summaries/2027-02", `{"lines":[{"category":"Buns","cents":70}]}`)
+    before = ann.get("/shops/{shop}/summaries/2027-02")
+    expect before.json_at("lines") == `[{"category":"Buns","cents":70,"class":null}]`
+    expect before.int_at("mix.unclassified_cents") == 70
+
+    _ = admin.put("/categories/buns", `{"class":"eligible"}`)
+    expect ann.get("/shops/{shop}/summaries").int_at("items.0.mix.eligible_cents") == 70
+    expect ann.get("/shops/{shop}").text_at("standing") == "refused"
+    for _ in 0..4 {
+      expect admin.post("/shops/{shop}/review", "").text_at("standing") == "probation"
+    }
+
+    _ = admin.delete("/categories/buns")
+    expect admin.post("/shops/{shop}/review", "").text_at("standing") == "ended"
+  })
+}
+
+test "a shop is held to its own trade's thresholds" {
+  with_network(network => {
+    admin = network.admin
+    _ = admin.put("/trades/bakery", `{"minimum_percent":96,"full_percent":99,"probation_months":2}`)
+    grocer = `{"owner":"bo","name":"Épicerie","siret":"73282932000074","trade":"grocer"}`
+    shop = admin.post("/shops", grocer).text_at("id")
+
+    expect report(admin, network.bos, "2027-02", bread: 95, wine: 5).text_at("standing")
+      == "refused"
+    expect report(admin, shop, "2027-02", bread: 30, wine: 70).text_at("standing") == "probation"
+  })
+}
