@@ -1,4 +1,5 @@
 // Months begin and end at midnight in Paris.
+import error
 import time { YearMonth }
 import zone
 
@@ -11,4 +12,14 @@ pub fn start_of(month: YearMonth) -> Moment { paris.start_of_day(month.first_day
 // This is for months near the clock's own, and not for one that a client has only named.
 pub fn shift(month: YearMonth, months: Int) -> YearMonth {
   month.plus_months(months) else panic("the clock is far from the years 0 and 9999")
+}
+
+// When something happened, given a request's `at`. It may be reported late, but not early.
+pub fn past_or_now(at: Moment?, now: Moment) -> Moment {
+  given = at else return now
+  if given > now {
+    fail error.with_field(error.bad_request("can't be in the future"), "at")
+  }
+
+  given
 }

@@ -15,12 +15,14 @@ import ./rulebook
 import ./shops
 import ./state { database }
 import ./summaries
+import ./terminals
 
 fn add_routes(edit router: http.Router<Text>) {
   accounts.add_routes(edit router)
   rulebook.add_routes(edit router)
   shops.add_routes(edit router)
   summaries.add_routes(edit router)
+  terminals.add_routes(edit router)
   router.health("/healthz", () => true)
 }
 

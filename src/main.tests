@@ -13,6 +13,8 @@ fn set_up_customer(name: Str) -> Customer {
   shop = new_bakery(admin, name, number)
   for month in ["2026-11", "2026-12", "2027-01"] { _ = scenes.report(owner, shop, month) }
   _ = scenes.report(admin, shop, "2027-01", wine: 5)
+  serial = "TERMINAL-{number}"
+  _ = scenes.place(admin, serial, shop)
   Customer {
     people: [owner],
     staff: [admin],
@@ -20,6 +22,7 @@ fn set_up_customer(name: Str) -> Customer {
       "PUT DELETE /categories/*",
       "PUT /trades/*",
       "POST /shops",
+      "/terminals/*",
       "POST /shops/:id/review",
     ],
     leavers: [(spare, spare.new_request("POST", "/logout", ""))],

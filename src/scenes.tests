@@ -55,3 +55,7 @@ pub fn report(client: TestClient, shop: Str, month: Str, bread: Int = 100, wine:
   summary = json.object().put("lines", lines(bread, wine))
   client.put("/shops/{shop}/summaries/{month}", summary.finish())
 }
+
+pub fn place(client: TestClient, serial: Str, shop: Str, at: Str? = none) -> Reply {
+  client.post("/terminals/{serial}/moves", json.object().put("shop", shop).put("at", at).finish())
+}

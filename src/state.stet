@@ -5,6 +5,7 @@ import server/store
 import ./access { Role }
 import ./sales { Categories, Lines }
 import ./shop { Shop }
+import ./terminal { Terminal }
 import ./trades { Policies }
 
 pub data ShopIndexes { owner: store.Index<Text>, siret: store.Index<Text> }
@@ -16,6 +17,17 @@ pub ShopIndexes is store.Indexes<Text, Shop> {
   }
 }
 
+// Finds a terminal by each shop that it has ever been moved to.
+pub data TerminalIndexes { shop: store.Index<Text> }
+
+pub TerminalIndexes is store.Indexes<Text, Terminal> {
+  fn add_keys(edit self, _serial: Text, terminal: Terminal) {
+    for move in terminal.moves.entries {
+      if move.value is some(shop_id) { @shop.add(shop_id) }
+    }
+  }
+}
+
 // The lines are kept as they were sent, since each review classifies them afresh.
 pub data Summary { lines: Lines }
 
@@ -24,6 +36,7 @@ pub type State {
   pub policies: Policies = Policies {},
   pub shops: store.Table<Text, Shop, store.InMemory, ShopIndexes> = store.Table(),
   pub summaries: store.Table<(Text, YearMonth), Summary, store.OnDisk> = store.Table(),  // by shop
+  pub terminals: store.Table<Text, Terminal, store.InMemory, TerminalIndexes> = store.Table(),
 }
 
 pub State is store.Tables
@@ -36,7 +49,7 @@ pub State is saved_state.Stored {
   // This runs after every change, whichever route made it. If a rule is broken, nothing is saved.
   fn rules(before: State, after: State, edit tx: Tx) {
     // A new table won't compile until it's listed here.
-    State { categories, policies, shops, summaries } = after
+    State { categories, policies, shops, summaries, terminals } = after
     is_admin = tx.role >= Role.admin.rank
 
     same_rules =
@@ -67,5 +80,8 @@ pub State is saved_state.Stored {
     })
 
     tx.guard_rule("a new shop starts with no approval", start_pending)
+
+    no_moves = terminals.all_changes(before.terminals, (_, _, _) => false)
+    tx.guard_rule("only administrators move terminals", is_admin or no_moves)
   }
 }

@@ -70,3 +70,9 @@ test "a new shop starts with no approval" {
   shop.set_status(Moment.epoch(), Status { standing: :full, lapses_at: Moment.epoch() + 1h })
   expect not is_allowed(:admin, state => state.shops.put("new", shop))
 }
+
+test "only administrators move terminals" {
+  var terminal = Terminal {}
+  terminal.moves.set(Moment.epoch(), "ann's")
+  expect needs_admin(state => state.terminals.put("T1", terminal))
+}

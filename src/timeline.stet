@@ -44,12 +44,3 @@ pub fn Timeline.set<T: Copy + Equal>(edit self, since: Moment, take value: T) {
     @entries.insert(index, Entry { since, value })
   }
 }
-
-// `until` is the first moment that isn't covered, and is none for the last span.
-pub data Span<T> { since: Moment, until: Moment?, value: T }
-
-pub fn Timeline.spans<T: Copy>(self) -> List<Span<T>> {
-  List.filled_by(@entries.size, i => {
-    Span { since: @entries[i].since, until: @entries.get(i + 1)?.since, value: @entries[i].value }
-  })
-}

@@ -32,14 +32,3 @@ test "the latest change wins, in whatever order they were recorded" (
 
   expect value_at(changes, second) == latest?.1
 }
-
-test "a moment is in just the span that has its value" (
-  changes: List<(Second, u8)>,
-  second: Second,
-) {
-  moment = Moment.from_seconds(second)
-  covering = timeline_of(changes)
-    .spans()
-    .filter(span => span.since <= moment and not (span.until is some(until) and until <= moment))
-  expect covering.size <= 1 and covering.first()?.value == value_at(changes, second)
-}
