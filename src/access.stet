@@ -1,7 +1,9 @@
 // Who may do what. Handlers don't test the caller themselves.
 import error
+import json { Json }
 import server/http { SignedIn }
 import server/store
+import server/verbs
 import ./paging { Wanted }
 import ./shop { Shop }
 import ./state { State }
@@ -13,8 +15,11 @@ pub table Role | rank: Int {
   admin        | 2
 }
 
-// A route that takes this is only for administrators.
+pub Role is Json
+
+// A route that takes one of these is only for that role and those above it.
 pub type Admin = http.Staff<Text>
+pub type Processor = verbs.HasRole<Text, 1>
 
 pub fn is_admin(caller: SignedIn<Text>) -> Bool { caller.role >= Role.admin.rank }
 

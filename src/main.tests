@@ -11,18 +11,21 @@ fn set_up_customer(name: Str) -> Customer {
   _ = admin.put("/categories/bread", `{"class":"eligible"}`)
   number = name.bytes.sum(b => Int(b))
   shop = new_bakery(admin, name, number)
-  for month in ["2026-11", "2026-12", "2027-01"] { _ = scenes.report(owner, shop, month) }
+  scenes.grant_full(owner, shop)
   _ = scenes.report(admin, shop, "2027-01", wine: 5)
   serial = "TERMINAL-{number}"
   _ = scenes.place(admin, serial, shop)
+  bank = scenes.new_processor(admin, "bank{number}")
+  _ = scenes.pay(bank, serial, "{name}-lunch", "2027-03-01T09:04:00Z")
   Customer {
     people: [owner],
-    staff: [admin],
+    staff: [admin, bank],
     staff_only: [
       "PUT DELETE /categories/*",
       "PUT /trades/*",
       "POST /shops",
       "/terminals/*",
+      "/members/*",
       "POST /shops/:id/review",
     ],
     leavers: [(spare, spare.new_request("POST", "/logout", ""))],

@@ -27,7 +27,14 @@ pub fn new_bakery(admin: TestClient, owner: Str, number: Int) -> Text {
 }
 
 // Bread is eligible and wine isn't. Ann and Bo each have a bakery, which hasn't reported yet.
-pub data Network { admin: TestClient, ann: TestClient, bo: TestClient, anns: Text, bos: Text }
+pub data Network {
+  admin: TestClient,
+  bank: TestClient,
+  ann: TestClient,
+  bo: TestClient,
+  anns: Text,
+  bos: Text,
+}
 
 pub fn with_network(scene: fn(Network)) {
   with_server(() => {
@@ -36,6 +43,7 @@ pub fn with_network(scene: fn(Network)) {
     _ = admin.put("/categories/wine", `{"class":"ineligible"}`)
     scene(Network {
       admin,
+      bank: new_processor(admin, "bank"),
       ann,
       bo,
       anns: new_bakery(admin, "ann", 1),
@@ -58,4 +66,21 @@ pub fn report(client: TestClient, shop: Str, month: Str, bread: Int = 100, wine:
 
 pub fn place(client: TestClient, serial: Str, shop: Str, at: Str? = none) -> Reply {
   client.post("/terminals/{serial}/moves", json.object().put("shop", shop).put("at", at).finish())
+}
+
+// This lasts until the end of April.
+pub fn grant_full(owner: TestClient, shop: Str) {
+  for month in ["2026-11", "2026-12"] { _ = report(owner, shop, month) }
+  expect report(owner, shop, "2027-01").text_at("standing") == "full"
+}
+
+pub fn new_processor(admin: TestClient, name: Str) -> TestClient {
+  processor = sign_up(name)
+  expect admin.put("/members/{name}/role", `{"role":"processor"}`).status() == 204
+  processor
+}
+
+pub fn pay(client: TestClient, serial: Str, reference: Str, at: Str, cents: Int = 950) -> Reply {
+  payment = json.object().put("at", at).put("cents", cents)
+  client.put("/terminals/{serial}/payments/{reference}", payment.finish())
 }

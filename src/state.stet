@@ -3,6 +3,7 @@ import time { YearMonth }
 import server/saved_state { Tx }
 import server/store
 import ./access { Role }
+import ./payment { Decision, Payment }
 import ./sales { Categories, Lines }
 import ./shop { Shop }
 import ./terminal { Terminal }
@@ -31,12 +32,18 @@ pub TerminalIndexes is store.Indexes<Text, Terminal> {
 // The lines are kept as they were sent, since each review classifies them afresh.
 pub data Summary { lines: Lines }
 
+pub data CheckedPayment { payment: Payment, decision: Decision }
+
+// A terminal's serial number, and the processor's reference.
+pub type PaymentKey = (Text, Text)
+
 pub type State {
   pub categories: Categories = store.Table(),
   pub policies: Policies = Policies {},
   pub shops: store.Table<Text, Shop, store.InMemory, ShopIndexes> = store.Table(),
   pub summaries: store.Table<(Text, YearMonth), Summary, store.OnDisk> = store.Table(),  // by shop
   pub terminals: store.Table<Text, Terminal, store.InMemory, TerminalIndexes> = store.Table(),
+  pub payments: store.Table<PaymentKey, CheckedPayment, store.OnDisk> = store.Table(),
 }
 
 pub State is store.Tables
@@ -49,7 +56,7 @@ pub State is saved_state.Stored {
   // This runs after every change, whichever route made it. If a rule is broken, nothing is saved.
   fn rules(before: State, after: State, edit tx: Tx) {
     // A new table won't compile until it's listed here.
-    State { categories, policies, shops, summaries, terminals } = after
+    State { categories, policies, shops, summaries, terminals, payments } = after
     is_admin = tx.role >= Role.admin.rank
 
     same_rules =
@@ -83,5 +90,11 @@ pub State is saved_state.Stored {
 
     no_moves = terminals.all_changes(before.terminals, (_, _, _) => false)
     tx.guard_rule("only administrators move terminals", is_admin or no_moves)
+
+    no_new_payment = payments.all_changes(before.payments, (_, _, _) => false)
+    tx.guard_rule("only processors send payments", tx.role >= Role.processor.rank or no_new_payment)
+
+    payments_are_fixed = payments.all_old_rows(before.payments, _ => false)
+    tx.guard_rule("a payment is never rewritten or removed", payments_are_fixed)
   }
 }

@@ -1,5 +1,6 @@
 // These tests break each rule in `State.rules` on purpose. The routes never do, so nothing else
 // would notice if a rule were weakened or removed.
+import ./payment { Amount }
 import ./shop { Status }
 
 // Returns whether the rules let Ann make this edit, when she has this role.
@@ -24,6 +25,7 @@ fn sample_state() -> State {
   state.categories.put("bread", :eligible)
   for owner in ["ann", "bo"] { state.shops.put("{owner}'s", sample_shop(owner)) }
   state.summaries.put(("ann's", january), Summary { lines: [] })
+  state.payments.put(("T1", "p1"), sample_payment(100))
   state
 }
 
@@ -36,6 +38,11 @@ fn sample_shop(owner: Str) -> Shop {
     opened_at: Moment.epoch(),
     judged_from: january,
   }
+}
+
+fn sample_payment(cents: Amount) -> CheckedPayment {
+  payment = Payment { at: Moment.epoch(), cents, eligible_cents: 0 }
+  CheckedPayment { payment, decision: Decision { verdict: :no_shop, shop: none } }
 }
 
 test "only administrators set the rules" {
@@ -75,4 +82,14 @@ test "only administrators move terminals" {
   var terminal = Terminal {}
   terminal.moves.set(Moment.epoch(), "ann's")
   expect needs_admin(state => state.terminals.put("T1", terminal))
+}
+
+test "only processors send payments" {
+  expect is_allowed(:processor, state => state.payments.put(("T1", "p2"), sample_payment(100)))
+  expect not is_allowed(:owner, state => state.payments.put(("T1", "p2"), sample_payment(100)))
+}
+
+test "a payment is never rewritten or removed" {
+  expect not is_allowed(:admin, state => state.payments.put(("T1", "p1"), sample_payment(200)))
+  expect not is_allowed(:admin, state => state.payments.remove(("T1", "p1")))
 }
