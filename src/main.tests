@@ -17,6 +17,10 @@ fn set_up_customer(name: Str) -> Customer {
   _ = scenes.place(admin, serial, shop)
   bank = scenes.new_processor(admin, "bank{number}")
   _ = scenes.pay(bank, serial, "{name}-lunch", "2027-03-01T09:04:00Z")
+
+  // Another branch is sold and then closed, which leaves its SIRET free for the tests to use.
+  branch = scenes.sell_to(admin, new_bakery(admin, name, number + 10_000), name, number + 10_000)
+  _ = admin.post("/shops/{branch}/closure", `{}`)
   Customer {
     people: [owner],
     staff: [admin, bank],
@@ -24,6 +28,8 @@ fn set_up_customer(name: Str) -> Customer {
       "PUT DELETE /categories/*",
       "PUT /trades/*",
       "POST /shops",
+      "POST /shops/:id/closure",
+      "POST /shops/:id/sale",
       "/terminals/*",
       "/members/*",
       "POST /shops/:id/review",

@@ -27,7 +27,7 @@ fn verdict_for(acceptance: Acceptance, payment: Payment) -> Verdict {
 
 // Judges a payment by all that's known now about the moment when it was made.
 pub fn decide(state: State, serial: Str, payment: Payment) -> Decision {
-  claim result.shop == state.terminals.row(serial)?.placed_at(payment.at)
+  claim result.shop == state.terminals.row(serial)?.holder_at(state, payment.at)
 
   // Only that shop's own acceptance at that moment can approve it, so no other's comes along.
   claim (result.verdict == :approved)
@@ -37,8 +37,8 @@ pub fn decide(state: State, serial: Str, payment: Payment) -> Decision {
         or (holder.acceptance_at(payment.at) == :eligible_items
           and payment.cents <= payment.eligible_cents)))
 
-  shop_id = state.terminals.get(serial)?.placed_at(payment.at)
+  shop_id = state.terminals.get(serial)?.holder_at(state, payment.at)
     else return Decision { verdict: :no_shop, shop: none }
-  shop = state.shops.get(shop_id) else panic("a terminal is only moved to a registered shop")
+  shop = state.known_shop(shop_id)
   Decision { verdict: verdict_for(shop.acceptance_at(payment.at), payment), shop: shop_id }
 }

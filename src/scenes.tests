@@ -84,3 +84,9 @@ pub fn pay(client: TestClient, serial: Str, reference: Str, at: Str, cents: Int 
   payment = json.object().put("at", at).put("cents", cents)
   client.put("/terminals/{serial}/payments/{reference}", payment.finish())
 }
+
+// Returns the id of the buyer's shop.
+pub fn sell_to(admin: TestClient, shop: Str, buyer: Str, number: Int, at: Str? = none) -> Text {
+  sale = json.object().put("owner", buyer).put("siret", number.zero_pad(14)).put("at", at)
+  admin.post("/shops/{shop}/sale", sale.finish()).text_at("id")
+}

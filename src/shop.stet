@@ -1,4 +1,5 @@
 // A shop: one branch, under one owner, and what it could accept at each moment.
+import error
 import json { Json }
 import time { YearMonth }
 import ./calendar
@@ -15,6 +16,9 @@ pub type Siret = Text where it.size == 14 and it.bytes.all(b => b.is_digit()), "
 // A standing lapses by itself, so no job has to notice that a shop has stopped reporting.
 pub data Status { standing: Standing, lapses_at: Moment }
 
+// A sale closes the seller's shop, and `successor` is the new one that it opens for the buyer.
+pub data Closure { at: Moment, successor: Text? }
+
 pub data Shop {
   owner_id: Text,
   name: Name,
@@ -24,6 +28,14 @@ pub data Shop {
   judged_from: YearMonth,           // Earlier sales say nothing about it.
   latest_month: YearMonth? = none,  // of its summaries
   statuses: Timeline<Status> = Timeline(),
+  predecessor: Text? = none,
+  closure: Closure? = none,
+}
+
+pub fn Shop.is_closed_at(self, moment: Moment) -> Bool {
+  claim result == (@closure is some(last) and last.at <= moment)
+
+  @closure is some(closure) and closure.at <= moment
 }
 
 // What a shop may take vouchers for.
@@ -37,13 +49,16 @@ pub table acceptance_for(standing: Standing) -> Acceptance {
 }
 
 pub fn Shop.acceptance_at(self, moment: Moment) -> Acceptance {
-  claim if @statuses.at(moment) is some(current) and moment < current.lapses_at {
+  claim if @statuses.at(moment) is some(current)
+      and moment < current.lapses_at
+      and not @is_closed_at(moment) {
     (result == :everything) == (current.standing == :full)
       and (result != :nothing) == current.standing.is_accepted()
   } else {
     result == :nothing
   }
 
+  if @is_closed_at(moment) { return :nothing }
   status = @statuses.at(moment) else return :nothing
   if moment < status.lapses_at { acceptance_for(status.standing) } else { :nothing }
 }
@@ -74,5 +89,11 @@ pub fn Shop.is_next_month(self, month: YearMonth) -> Bool {
     latest.months_until(month) == 1
   } else {
     month >= @judged_from
+  }
+}
+
+pub fn Shop.check_open(self) {
+  if @closure is not none {
+    fail error.conflict("the shop has closed", code: "shop_closed")
   }
 }

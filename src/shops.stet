@@ -9,7 +9,7 @@ import ./access { Admin }
 import ./calendar
 import ./paging { Listing, Wanted }
 import ./review { Standing }
-import ./shop { Acceptance, Name, Shop, Siret }
+import ./shop { Acceptance, Closure, Name, Shop, Siret }
 import ./state { database, State }
 import ./trades { Trade }
 
@@ -18,6 +18,8 @@ pub fn add_routes(edit router: http.Router<Text>) {
   router.read("GET /shops", list)
   router.read("GET /shops/:id", show)
   router.read("GET /shops/:id/history", show_history)
+  router.write("POST /shops/:id/closure", close)
+  router.write("POST /shops/:id/sale", sell)
 }
 
 pub data ShopView {
@@ -30,6 +32,7 @@ pub data ShopView {
   accepts: Acceptance,
   lapses_at: Moment?,
   latest_month: YearMonth?,
+  closed_at: Moment?,
 }
 
 pub ShopView is Json { writes_null = true }
@@ -41,10 +44,11 @@ pub fn view(id: Str, shop: Shop, now: Moment) -> ShopView {
     siret: shop.siret,
     trade: shop.trade,
     opened_at: shop.opened_at,
-    standing: standing_name(shop.standing()),
+    standing: if shop.closure is none { standing_name(shop.standing()) } else { "closed" },
     accepts: shop.acceptance_at(now),
     lapses_at: shop.statuses.entries.last()?.value.lapses_at,
     latest_month: shop.latest_month,
+    closed_at: shop.closure?.at,
   }
 }
 
@@ -71,7 +75,8 @@ fn register(admin: Admin, request: Request, new: NewShop) -> Response {
       judged_from: calendar.shift(calendar.month_at(tx.now), -12),  // It may bring a year's sales.
     }
 
-    id = add_shop(edit state, edit tx, shop)
+    id = tx.new_id()
+    add_shop(edit state, id, shop)
     Created(view(id, shop, tx.now)).respond()
   })
 }
@@ -80,14 +85,55 @@ fn find_owner(tx: Tx, name: Str) -> Text {
   error.check_field("owner", tx.members.by_name(name)?.id, "has no account")
 }
 
-fn add_shop(edit state: State, edit tx: Tx, shop: Shop) -> Text {
-  id = tx.new_id()
+fn add_shop(edit state: State, id: Str, shop: Shop) {
   if state.shops.has_conflict(id, shop) {
     fail error.conflict("an open shop already has that SIRET", code: "siret_taken")
   }
 
   state.shops.insert(id, shop)
-  id
+}
+
+data Closing is Json { at: Moment? = none }
+
+fn close(admin: Admin, request: Request, id: Str, closing: Closing) -> Response {
+  database.write(request, admin, (state, tx) => {
+    closure = Closure { at: calendar.past_or_now(closing.at, tx.now), successor: none }
+    http.json_of(200, view(id, close_shop(edit state, id, closure), tx.now))
+  })
+}
+
+fn close_shop(edit state: State, id: Str, closure: Closure) -> Shop {
+  var shop = error.found(state.shops.get(id))
+  shop.check_open()
+  if closure.at < shop.opened_at {
+    fail error.with_field(error.bad_request("can't be before the shop opened"), "at")
+  }
+
+  shop.closure = closure
+  state.shops.put(id, shop)
+  shop
+}
+
+data Sale is Json { owner: Text, siret: Siret, at: Moment? = none }
+
+// The buyer gets a new shop, which has the seller's terminals, but not its sales or its standing.
+fn sell(admin: Admin, request: Request, id: Str, sale: Sale) -> Response {
+  database.write(request, admin, (state, tx) => {
+    (at, new_id) = (calendar.past_or_now(sale.at, tx.now), tx.new_id())
+    sold = close_shop(edit state, id, Closure { at, successor: new_id })
+    bought = Shop {
+      owner_id: find_owner(tx, sale.owner),
+      name: sold.name,
+      siret: sale.siret,
+      trade: sold.trade,
+      opened_at: at,
+      judged_from: calendar.month_at(at),
+      predecessor: id,
+    }
+
+    add_shop(edit state, new_id, bought)
+    Created(view(new_id, bought, tx.now)).respond()
+  })
 }
 
 fn list(caller: SignedIn<Text>, request: Request, wanted: Wanted) -> Listing<ShopView> {

@@ -14,7 +14,7 @@ pub data ShopIndexes { owner: store.Index<Text>, siret: store.Index<Text> }
 pub ShopIndexes is store.Indexes<Text, Shop> {
   fn add_keys(edit self, _id: Text, shop: Shop) {
     @owner.add(shop.owner_id)
-    @siret.add_unique(shop.siret)
+    if shop.closure is none { @siret.add_unique(shop.siret) }
   }
 }
 
@@ -49,6 +49,22 @@ pub type State {
 pub State is store.Tables
 
 pub const database = saved_state.Database<State>.new()
+
+// For an id that comes from another row.
+pub fn State.known_shop(self, id: Str) -> Shop {
+  @shops.get(id) else panic("only registered shops are referred to, and none is ever removed")
+}
+
+// This shop's id, and then those of the shops that it was bought from, one sale after another.
+pub fn State.lineage(self, id: Str) -> List<Text> {
+  var ids = List<Text>(), next: Text? = id
+  while next is some(current) {
+    ids.push(current)
+    next = @known_shop(current).predecessor
+  }
+
+  ids
+}
 
 pub State is saved_state.Stored {
   keeps_members = true
@@ -87,6 +103,9 @@ pub State is saved_state.Stored {
     })
 
     tx.guard_rule("a new shop starts with no approval", start_pending)
+
+    closed_are_fixed = shops.all_old_rows(before.shops, shop => shop.closure is none)
+    tx.guard_rule("a closed shop never changes", closed_are_fixed)
 
     no_moves = terminals.all_changes(before.terminals, (_, _, _) => false)
     tx.guard_rule("only administrators move terminals", is_admin or no_moves)

@@ -1,7 +1,7 @@
 // These tests break each rule in `State.rules` on purpose. The routes never do, so nothing else
 // would notice if a rule were weakened or removed.
 import ./payment { Amount }
-import ./shop { Status }
+import ./shop { Closure, Status }
 
 // Returns whether the rules let Ann make this edit, when she has this role.
 fn is_allowed(role: Role, make_edit: fn(edit State)) -> Bool {
@@ -19,11 +19,13 @@ fn needs_admin(make_edit: fn(edit State)) -> Bool {
 }
 
 const january = YearMonth { year: 2027, month: 1 }
+const closure = Closure { at: Moment.epoch(), successor: none }
 
 fn sample_state() -> State {
   var state = State {}
   state.categories.put("bread", :eligible)
   for owner in ["ann", "bo"] { state.shops.put("{owner}'s", sample_shop(owner)) }
+  state.shops.put("closed", Shop { ..sample_shop("bo"), closure })
   state.summaries.put(("ann's", january), Summary { lines: [] })
   state.payments.put(("T1", "p1"), sample_payment(100))
   state
@@ -92,4 +94,11 @@ test "only processors send payments" {
 test "a payment is never rewritten or removed" {
   expect not is_allowed(:admin, state => state.payments.put(("T1", "p1"), sample_payment(200)))
   expect not is_allowed(:admin, state => state.payments.remove(("T1", "p1")))
+}
+
+test "a closed shop never changes" {
+  expect is_allowed(:admin, state => { _ = state.shops.update("bo's", it => it.closure = closure) })
+  expect not is_allowed(:admin, state => {
+    _ = state.shops.update("closed", it => it.closure = none)
+  })
 }

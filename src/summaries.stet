@@ -33,6 +33,7 @@ fn submit(
 ) -> Response {
   database.write(request, caller, (state, tx) => {
     var shop = access.shop(state, caller, id)
+    shop.check_open()
     earlier = state.summaries.get((id, month))
     if earlier?.lines == new.lines { return http.json_of(200, shops.view(id, shop, tx.now)) }
 
@@ -65,6 +66,7 @@ fn check_new_month(shop: Shop, month: YearMonth, now: Moment) {
 fn review_now(admin: Admin, request: Request, id: Str) -> Response {
   database.write(request, admin, (state, tx) => {
     var shop = error.found(state.shops.get(id))
+    shop.check_open()
     reassess(state, id, edit shop, tx.now)
     state.shops.put(id, shop)
     http.json_of(200, shops.view(id, shop, tx.now))

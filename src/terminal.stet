@@ -1,4 +1,5 @@
 // A payment terminal, and where it has been.
+import ./state { State }
 import ./timeline { Timeline }
 
 // Lower case is refused, so that one terminal can't be at two shops under two spellings.
@@ -10,3 +11,22 @@ pub type Serial = Text
 pub data Terminal { moves: Timeline<Text?> = Timeline() }
 
 pub fn Terminal.placed_at(self, moment: Moment) -> Text? { @moves.at(moment) else none }
+
+// The shop that had the terminal. That's where it was last put, or whoever had bought that shop by
+// then. A sale isn't saved as a move, so the two can be reported in either order.
+pub fn Terminal.holder_at(self, state: State, moment: Moment) -> Text? {
+  claim if result is some(id) { is_open(state, id, moment) }
+  claim if @placed_at(moment) is none { result is none }
+  claim if @placed_at(moment) is some(id) and is_open(state, id, moment) { result == id }
+
+  var holder = @placed_at(moment)
+  loop {
+    shop = state.known_shop(try holder)
+    if not shop.is_closed_at(moment) { return holder }
+    holder = shop.closure?.successor
+  }
+}
+
+spec fn is_open(state: State, shop_id: Str, moment: Moment) -> Bool {
+  state.shops.row(shop_id) is some(shop) and not shop.is_closed_at(moment)
+}

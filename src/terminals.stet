@@ -20,9 +20,9 @@ MoveView is Json { writes_null = true }
 data TerminalView { serial: Text, shop: Text?, moves: List<MoveView> }
 TerminalView is Json { writes_null = true }
 
-fn view(serial: Str, terminal: Terminal, now: Moment) -> TerminalView {
+fn view(state: State, serial: Str, terminal: Terminal, now: Moment) -> TerminalView {
   moves = terminal.moves.entries.map(entry => MoveView { at: entry.since, shop: entry.value })
-  TerminalView { serial, shop: terminal.placed_at(now), moves }
+  TerminalView { serial, shop: terminal.holder_at(state, now), moves }
 }
 
 // `shop` has to be sent, and is null to take the terminal back.
@@ -32,22 +32,28 @@ fn move(admin: Admin, request: Request, serial: Serial, new: NewMove) -> Respons
   shop_id = error.check_field("shop", new.shop, "is needed")
   database.write(request, admin, (state, tx) => {
     at = calendar.past_or_now(new.at, tx.now)
-    if shop_id is some(id) { check_destination(state, id) }
+    if shop_id is some(id) { check_destination(state, id, at) }
 
     var terminal = state.terminals.get(serial) else Terminal {}
     terminal.moves.set(at, shop_id)
     state.terminals.put(serial, terminal)
-    http.json_of(201, view(serial, terminal, tx.now))
+    http.json_of(201, view(state, serial, terminal, tx.now))
   })
 }
 
-fn check_destination(state: State, shop_id: Str) {
-  _ = error.check_field("shop", state.shops.get(shop_id), "isn't registered")
+fn check_destination(state: State, shop_id: Str, at: Moment) {
+  shop = error.check_field("shop", state.shops.get(shop_id), "isn't registered")
+  if shop.is_closed_at(at) {
+    fail error.conflict("the shop had closed by then", code: "shop_closed")
+  }
 }
 
 fn show(_: Admin, request: Request, serial: Serial) -> TerminalView {
   now = Clock.now()
-  database.read(request, state => view(serial, error.found(state.terminals.get(serial)), now))
+  database.read(
+    request,
+    state => view(state, serial, error.found(state.terminals.get(serial)), now),
+  )
 }
 
 data Serials is Json { items: List<Text> }
@@ -57,9 +63,13 @@ fn list_at_shop(caller: SignedIn<Text>, request: Request, id: Str) -> Serials {
   now = Clock.now()
   database.read(request, state => {
     _ = access.shop(state, caller, id)
-    ever_here = state.terminals.all_with_key(it => it.shop, id).to_list()
-    Serials {
-      items: ever_here.filter(((_, terminal)) => terminal.placed_at(now) == id).map(it => it.0),
+    var serials = Set<Text>()
+    for shop_id in state.lineage(id) {
+      for row in state.terminals.all_with_key(it => it.shop, shop_id) {
+        if row.value().holder_at(state, now) == id { serials.add(row.key()) }
+      }
     }
+
+    Serials { items: serials.keys().sorted() }
   })
 }
