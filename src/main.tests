@@ -28,6 +28,7 @@ fn set_up_customer(name: Str) -> Customer {
       "PUT DELETE /categories/*",
       "PUT /trades/*",
       "POST /shops",
+      "PUT /shops/:id/trade",
       "POST /shops/:id/closure",
       "POST /shops/:id/sale",
       "/terminals/*",

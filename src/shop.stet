@@ -25,7 +25,7 @@ pub data Shop {
   siret: Siret,
   trade: Trade,
   opened_at: Moment,
-  judged_from: YearMonth,           // Earlier sales say nothing about it.
+  judged_from: YearMonth,           // Earlier months are left out of its reviews.
   latest_month: YearMonth? = none,  // of its summaries
   statuses: Timeline<Status> = Timeline(),
   predecessor: Text? = none,
@@ -78,6 +78,22 @@ pub fn Shop.set_status(edit self, now: Moment, status: Status) {
 
   // The new status has to be the last one, even if the clock has been set back.
   @statuses.set(max(now, latest?.since else now), status)
+}
+
+// The old trade's sales say nothing about the new one, so an accepted shop goes back on probation.
+pub fn Shop.change_trade(edit self, trade: Trade, now: Moment) {
+  claim @trade == trade
+  claim @standing().is_accepted() == (old self).standing().is_accepted()
+  claim if trade != old @trade { not @standing().is_established() }
+
+  if trade == @trade { return }
+  @trade = trade
+  @judged_from = calendar.month_at(now)
+
+  latest = @statuses.entries.last()?.value else return
+  if latest.standing.is_accepted() {
+    @set_status(now, Status { ..latest, standing: :probation(@judged_from) })
+  }
 }
 
 // A month's summary keeps a standing alive for three more months, so one can be late or forgotten.

@@ -18,6 +18,7 @@ pub fn add_routes(edit router: http.Router<Text>) {
   router.read("GET /shops", list)
   router.read("GET /shops/:id", show)
   router.read("GET /shops/:id/history", show_history)
+  router.write("PUT /shops/:id/trade", change_trade)
   router.write("POST /shops/:id/closure", close)
   router.write("POST /shops/:id/sale", sell)
 }
@@ -93,6 +94,17 @@ fn add_shop(edit state: State, id: Str, shop: Shop) {
   state.shops.insert(id, shop)
 }
 
+data NewTrade is Json { trade: Trade }
+
+fn change_trade(admin: Admin, request: Request, id: Str, new: NewTrade) -> Response {
+  database.write(request, admin, (state, tx) => {
+    var shop = state.open_shop(id)
+    shop.change_trade(new.trade, tx.now)
+    state.shops.put(id, shop)
+    http.json_of(200, view(id, shop, tx.now))
+  })
+}
+
 data Closing is Json { at: Moment? = none }
 
 fn close(admin: Admin, request: Request, id: Str, closing: Closing) -> Response {
@@ -103,8 +115,7 @@ fn close(admin: Admin, request: Request, id: Str, closing: Closing) -> Response 
 }
 
 fn close_shop(edit state: State, id: Str, closure: Closure) -> Shop {
-  var shop = error.found(state.shops.get(id))
-  shop.check_open()
+  var shop = state.open_shop(id)
   if closure.at < shop.opened_at {
     fail error.with_field(error.bad_request("can't be before the shop opened"), "at")
   }

@@ -1,4 +1,5 @@
 // The stored data, and the rules that every change to it has to follow.
+import error
 import time { YearMonth }
 import server/saved_state { Tx }
 import server/store
@@ -49,6 +50,13 @@ pub type State {
 pub State is store.Tables
 
 pub const database = saved_state.Database<State>.new()
+
+// For an id that comes from an administrator who wants to change the shop.
+pub fn State.open_shop(self, id: Str) -> Shop {
+  shop = error.found(@shops.get(id))
+  shop.check_open()
+  shop
+}
 
 // For an id that comes from another row.
 pub fn State.known_shop(self, id: Str) -> Shop {

@@ -65,8 +65,7 @@ fn check_new_month(shop: Shop, month: YearMonth, now: Moment) {
 // New rules otherwise reach a shop with its next summary.
 fn review_now(admin: Admin, request: Request, id: Str) -> Response {
   database.write(request, admin, (state, tx) => {
-    var shop = error.found(state.shops.get(id))
-    shop.check_open()
+    var shop = state.open_shop(id)
     reassess(state, id, edit shop, tx.now)
     state.shops.put(id, shop)
     http.json_of(200, shops.view(id, shop, tx.now))
@@ -76,20 +75,22 @@ fn review_now(admin: Admin, request: Request, id: Str) -> Response {
 // Reviews the shop under the rules as they are now.
 fn reassess(state: State, id: Str, edit shop: Shop, now: Moment) {
   latest = shop.latest_month else return
-  year = year_through(state, id, latest)
+  year = year_of(state, id, shop.judged_from, latest)
   standing = review.next_standing(shop.standing(), year, state.policies.of(shop.trade))
   shop.set_status(now, Status { standing, lapses_at: lapses_after(latest) })
 }
 
-fn year_through(state: State, id: Str, latest: YearMonth) -> Year {
+// The twelve months up to `latest`, with nothing from before `first`.
+fn year_of(state: State, id: Str, first: YearMonth, latest: YearMonth) -> Year {
   calendar.shift(latest, -11).through(latest).filter_map(month => Month {
     month,
-    mix: try mix_in(state, id, month),
-    year_before: mix_in(state, id, calendar.shift(month, -12)),
+    mix: try mix_in(state, id, first, month),
+    year_before: mix_in(state, id, first, calendar.shift(month, -12)),
   })
 }
 
-fn mix_in(state: State, id: Str, month: YearMonth) -> Mix? {
+fn mix_in(state: State, id: Str, first: YearMonth, month: YearMonth) -> Mix? {
+  if month < first { return none }
   summary = try state.summaries.get((id, month))
   sales.mix_of(summary.lines, state.categories)
 }
