@@ -1,15 +1,19 @@
-// The routes that check payments.
+// The routes that check payments and list them.
 import error
 import json { Json }
-import server/http { Request, Response }
+import server/http { Request, Response, SignedIn }
+import server/store
 import server/verbs { Verbs }
 import ./access { Processor }
-import ./payment { Amount, Decision, Payment, Reference, decide }
+import ./paging { Listing, Wanted }
+import ./payment { Amount, Decision, Payment, Reference, Verdict, decide }
 import ./sales { Lines }
 import ./state { CheckedPayment, database, State }
 import ./terminal { Serial }
 
 pub fn add_routes(edit router: http.Router<Text>) {
+  router.read("GET /terminals/:serial/payments", list_for_terminal)
+  router.read("GET /shops/:id/terminals/:serial/payments", list_for_shop)
   router.with(http.Options { max_body: 1 << 20 }, group => {
     group.write("PUT /terminals/:serial/payments/:reference", check)
   })
@@ -61,5 +65,95 @@ fn check(
     checked = CheckedPayment { payment, decision: decide(state, serial, payment) }
     state.payments.insert((serial, reference), checked)
     http.json_of(201, view(state, serial, reference, checked))
+  })
+}
+
+// A page of a terminal's payments from `since` up to but not including `until`, latest first.
+fn page_between<T: Owned>(
+  state: State,
+  serial: Str,
+  since: Moment?,
+  until: Moment?,
+  wanted: Wanted,
+  to_item: fn(Str, CheckedPayment) -> T?,
+) -> store.Page<T> {
+  var rows = state.payments.all_by(it => it.time).under(serial)
+  if since is some(moment) { rows = rows.from((serial, moment)) }
+  if until is some(moment) { rows = rows.before(some((serial, moment))) }
+  rows.reversed().page<T>(
+    wanted.from,
+    wanted.limit,
+    ((_, reference), checked) => to_item(reference, checked),
+  )
+}
+
+data Filter is http.Query {
+  since: Moment? = none,
+  until: Moment? = none,
+  only_revised: Bool = false,
+}
+
+fn list_for_terminal(
+  _: Processor,
+  request: Request,
+  serial: Serial,
+  filter: Filter,
+  wanted: Wanted,
+) -> Listing<PaymentView> {
+  database.read(request, state => {
+    Listing(
+      page_between<PaymentView>(
+        state,
+        serial,
+        filter.since,
+        filter.until,
+        wanted,
+        (reference, checked) => {
+          item = view(state, serial, reference, checked)
+          if filter.only_revised and item.revised is none { none } else { item }
+        },
+      )
+    )
+  })
+}
+
+// This names no shop, since the first answer may have been about someone else's.
+data ShopPaymentView is Json {
+  reference: Text,
+  at: Moment,
+  cents: Int,
+  answered: Verdict,
+  verdict: Verdict,
+}
+
+// The payments that were made while the shop had the terminal, by all that's known now.
+fn list_for_shop(
+  caller: SignedIn<Text>,
+  request: Request,
+  id: Str,
+  serial: Serial,
+  wanted: Wanted,
+) -> Listing<ShopPaymentView> {
+  database.read(request, state => {
+    shop = access.shop(state, caller, id)
+    (came, left) = error.found(state.terminals.get(serial)?.time_among(state.lineage(id)))
+
+    // These bounds only save reading the payments of the shops that had it before and after.
+    since = if shop.predecessor is none { came } else { max(came, shop.opened_at) }
+    until = [left, shop.closure?.at].filter_map(moment => moment).min()
+
+    Listing(
+      page_between<ShopPaymentView>(state, serial, since, until, wanted, (reference, checked) => {
+        current = decide(state, serial, checked.payment)
+        if current.shop != id { return none }
+        ShopPaymentView {
+          reference,
+          at: checked.payment.at,
+          cents: checked.payment.cents,
+          answered: checked.decision.verdict,
+          verdict: current.verdict,
+        }
+      })
+    )
   })
 }

@@ -1,5 +1,5 @@
 import tasks
-import server/scenarios { day, move_clock }
+import server/scenarios { Reply, day, move_clock }
 import ./scenes { grant_full, pay, place, report, with_network }
 
 with scenarios
@@ -104,5 +104,61 @@ test "a payment that's sent twice at once is recorded once" {
     })
 
     expect statuses.has(201) and statuses.has(200)
+  })
+}
+
+fn references(listing: Reply) -> List<Text> {
+  List.filled_by(listing.int_at("items.size"), i => listing.text_at("items.{i}.reference"))
+}
+
+test "each owner sees just the payments that were made while they had the terminal" {
+  with_network(network => {
+    (admin, ann, bo) = (network.admin, network.ann, network.bo)
+    grant_full(ann, network.anns)
+    _ = place(admin, "T1", network.anns)
+    move_clock(1h)
+    for minute in [10, 20, 30, 40, 50] {
+      _ = pay(network.bank, "T1", "p{minute}", "2027-03-01T09:{minute}:00Z")
+    }
+
+    anns = "/shops/{network.anns}/terminals/T1/payments"
+    bos = "/shops/{network.bos}/terminals/T1/payments"
+    expect ann.get(anns).int_at("items.size") == 5
+    expect bo.get(anns).status() == 404 and bo.get(bos).status() == 404
+
+    // It turns out that Bo borrowed it for a while, and later bought Ann's shop.
+    _ = place(admin, "T1", network.bos, "2027-03-01T09:20:00Z")
+    _ = place(admin, "T1", network.anns, "2027-03-01T09:40:00Z")
+    bought = scenes.sell_to(admin, network.anns, "bo", 3, "2027-03-01T09:50:00Z")
+
+    expect references(ann.get(anns)) == ["p40", "p10"]
+    expect references(bo.get(bos)) == ["p30", "p20"]
+    expect references(bo.get("/shops/{bought}/terminals/T1/payments")) == ["p50"]
+    expect bo.get(bos).text_at("items.0.answered") == "approved"
+    expect bo.get(bos).text_at("items.0.verdict") == "shop_not_accepted"
+    expect not bo.get(bos).contains(network.anns)
+
+    revised = admin.get("/terminals/T1/payments?only_revised=true")
+    expect references(revised) == ["p50", "p30", "p20"]
+  })
+}
+
+test "a terminal's payments are listed by time, a page at a time" {
+  with_network(network => {
+    move_clock(1h)
+    for (serial, reference, at) in [
+      ("T1", "b", ten_past),
+      ("T1", "a", half_past),
+      ("T10", "c", ten_past),
+    ] {
+      _ = pay(network.bank, serial, reference, at)
+    }
+
+    path = "/terminals/T1/payments"
+    first = network.bank.get("{path}?limit=1")
+    expect references(first) == ["a"]
+    expect references(network.bank.get("{path}?from={first.text_at("next")}")) == ["b"]
+    expect references(network.bank.get("{path}?since={half_past}")) == ["a"]
+    expect references(network.bank.get("{path}?until={half_past}")) == ["b"]
   })
 }

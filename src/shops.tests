@@ -70,6 +70,7 @@ test "sales and moves come out the same in whichever order they're reported" {
     // It turns out that one terminal left before the first sale, and another arrived.
     earlier = "2027-03-01T09:20:00Z"
     expect place(admin, "LEFT", network.bos, earlier).text_at("shop") == network.bos
+    expect place(admin, "CAME", third, earlier).text_at("error") == "shop_not_bought_yet"
     expect place(admin, "CAME", network.anns, earlier).text_at("shop") == third
     expect admin.get("/shops/{third}/terminals").json_at("items") == `["CAME"]`
     expect pay(network.bank, "CAME", "p1", "2027-03-01T09:35:00Z").text_at("decision.shop")

@@ -38,13 +38,22 @@ pub data CheckedPayment { payment: Payment, decision: Decision }
 // A terminal's serial number, and the processor's reference.
 pub type PaymentKey = (Text, Text)
 
+pub data PaymentIndexes { time: store.Index<(Text, Moment)> }
+
+pub PaymentIndexes is store.Indexes<PaymentKey, CheckedPayment> {
+  fn add_keys(edit self, key: PaymentKey, checked: CheckedPayment) {
+    @time.add((key.0, checked.payment.at))
+  }
+}
+
 pub type State {
   pub categories: Categories = store.Table(),
   pub policies: Policies = Policies {},
   pub shops: store.Table<Text, Shop, store.InMemory, ShopIndexes> = store.Table(),
   pub summaries: store.Table<(Text, YearMonth), Summary, store.OnDisk> = store.Table(),  // by shop
   pub terminals: store.Table<Text, Terminal, store.InMemory, TerminalIndexes> = store.Table(),
-  pub payments: store.Table<PaymentKey, CheckedPayment, store.OnDisk> = store.Table(),
+  pub payments: store.Table<PaymentKey, CheckedPayment, store.OnDisk, PaymentIndexes> =
+    store.Table(),
 }
 
 pub State is store.Tables

@@ -12,6 +12,14 @@ pub data Terminal { moves: Timeline<Text?> = Timeline() }
 
 pub fn Terminal.placed_at(self, moment: Moment) -> Text? { @moves.at(moment) else none }
 
+// When it first came to one of these shops, and when it left them for good, if it has.
+pub fn Terminal.time_among(self, shop_ids: [Text]) -> (Moment, Moment?)? {
+  moves = @moves.entries
+  first = try moves.first_where(move => move.value is some(id) and shop_ids.has(id))
+  last = try moves.find_last_where(move => move.value is some(id) and shop_ids.has(id))
+  (first.since, moves.get(last + 1)?.since)
+}
+
 // The shop that had the terminal. That's where it was last put, or whoever had bought that shop by
 // then. A sale isn't saved as a move, so the two can be reported in either order.
 pub fn Terminal.holder_at(self, state: State, moment: Moment) -> Text? {

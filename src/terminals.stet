@@ -43,6 +43,10 @@ fn move(admin: Admin, request: Request, serial: Serial, new: NewMove) -> Respons
 
 fn check_destination(state: State, shop_id: Str, at: Moment) {
   shop = error.check_field("shop", state.shops.get(shop_id), "isn't registered")
+  if shop.predecessor is not none and at < shop.opened_at {
+    fail error.conflict("the shop was still the seller's then", code: "shop_not_bought_yet")
+  }
+
   if shop.is_closed_at(at) {
     fail error.conflict("the shop had closed by then", code: "shop_closed")
   }
