@@ -103,7 +103,9 @@ pub State is saved_state.Stored {
       was is none or now?.owner_id == was?.owner_id
     })
 
-    tx.guard_rule("a shop is never removed, or given to another owner", same_owners)
+    kept_same_owners =
+      tx.keeps_rule("a shop is never removed, or given to another owner", same_owners)
+    proved require kept_same_owners
 
     only_own_shops = shops.all_old_rows(before.shops, shop => shop.owner_id == tx.user_id)
       and summaries.all_changes(before.summaries, ((shop_id, _), was, _) => {
@@ -119,10 +121,12 @@ pub State is saved_state.Stored {
       was is not none or (now is some(shop) and shop.statuses.entries.is_empty())
     })
 
-    tx.guard_rule("a new shop starts with no approval", start_pending)
+    kept_start_pending = tx.keeps_rule("a new shop starts with no approval", start_pending)
+    proved require kept_start_pending
 
     closed_are_fixed = shops.all_old_rows(before.shops, shop => shop.closure is none)
-    tx.guard_rule("a closed shop never changes", closed_are_fixed)
+    kept_closed_are_fixed = tx.keeps_rule("a closed shop never changes", closed_are_fixed)
+    proved require kept_closed_are_fixed
 
     no_moves = terminals.all_changes(before.terminals, (_, _, _) => false)
     tx.guard_rule("only administrators move terminals", is_admin or no_moves)
@@ -131,6 +135,8 @@ pub State is saved_state.Stored {
     tx.guard_rule("only processors send payments", tx.role >= Role.processor.rank or no_new_payment)
 
     payments_are_fixed = payments.all_old_rows(before.payments, _ => false)
-    tx.guard_rule("a payment is never rewritten or removed", payments_are_fixed)
+    kept_payments_are_fixed =
+      tx.keeps_rule("a payment is never rewritten or removed", payments_are_fixed)
+    proved require kept_payments_are_fixed
   }
 }
