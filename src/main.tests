@@ -1,8 +1,12 @@
-// Tests that try every route. Each feature's own scenes are beside its routes.
+// Tests that try every route, and that crash the server. Each feature's own scenes are beside its
+// routes.
+import json
+import tasks
 import server/access_test { Customer }
 import server/request_search
 import server/scenarios
-import ./scenes { log_in, new_bakery, sign_up, with_server }
+import ./sales { Line }
+import ./scenes { log_in, new_bakery, pay, place, report, sign_up, with_network, with_server }
 
 with scenarios
 
@@ -12,15 +16,28 @@ fn set_up_customer(name: Str) -> Customer {
   number = name.bytes.sum(b => Int(b))
   shop = new_bakery(admin, name, number)
   scenes.grant_full(owner, shop)
-  _ = scenes.report(admin, shop, "2027-01", wine: 5)
-  serial = "TERMINAL-{number}"
-  _ = scenes.place(admin, serial, shop)
-  bank = scenes.new_processor(admin, "bank{number}")
-  _ = scenes.pay(bank, serial, "{name}-lunch", "2027-03-01T09:04:00Z")
+  corrected = json.object().put("lines", [Line { category: "{name} pie", cents: 5 }])
+  _ = admin.put("/shops/{shop}/summaries/2027-01", corrected.finish())
 
-  // Another branch is sold and then closed, which leaves its SIRET free for the tests to use.
-  branch = scenes.sell_to(admin, new_bakery(admin, name, number + 10_000), name, number + 10_000)
-  _ = admin.post("/shops/{branch}/closure", `{}`)
+  serial = "TERMINAL-{number}"
+  _ = place(admin, serial, shop)
+  bank = scenes.new_processor(admin, "bank{number}")
+  _ = pay(bank, serial, "{name}-lunch", "2027-03-01T09:04:00Z")
+
+  // These branches end up closed, which leaves their SIRET free for the tests to use.
+  restaurant = json.object()
+    .put("owner", name)
+    .put("name", "Chez {name}")
+    .put("siret", (number + 10_000).zero_pad(14))
+    .put("trade", "restaurant")
+    .finish()
+  sold = admin.post("/shops", restaurant).text_at("id")
+  bought = scenes.sell_to(admin, sold, name, number + 10_000)
+  closing = json.object().put("at", admin.get("/shops/{bought}").text_at("opened_at"))
+  _ = admin.post("/shops/{bought}/closure", closing.finish())
+  grocer = admin.post("/shops", restaurant.replace("restaurant", "grocer")).text_at("id")
+  _ = admin.post("/shops/{grocer}/closure", `{}`)
+
   Customer {
     people: [owner],
     staff: [admin, bank],
@@ -51,4 +68,58 @@ test "each route keeps owners apart" {
 // a panic or gets a 500.
 test "no sequence of requests breaks a rule" (seed: request_search.Seed) {
   request_search.run(with_server, seed, set_up_customer)
+}
+
+// This runs many times, each with a different crash, power loss, full disk or failed sync.
+test "whatever fails, an answered payment is kept and a retry doesn't record it twice" {
+  set_time_limit(120s)
+  with_network(network => {
+    (bank, at) = (network.bank, "2027-03-01T09:04:00Z")
+    scenes.grant_full(network.ann, network.anns)
+    _ = place(network.admin, "T1", network.anns)
+    replies = simulate(() => tasks.map_index(2, i => pay(bank, "T1", "p{i}", at)))
+
+    for i, reply in replies {
+      retry = pay(bank, "T1", "p{i}", at)
+      expect retry.text_at("decision.verdict") == "approved"
+      if reply.end is :status(201) { expect retry.status() == 200 and retry.body == reply.body }
+    }
+
+    expect bank.get("/terminals/T1/payments").int_at("items.size") == 2
+  })
+}
+
+test "whatever fails, a summary and a sale that race are each saved whole or not at all" {
+  set_time_limit(120s)
+  with_network(network => {
+    (admin, shop) = (network.admin, network.anns)
+    _ = place(admin, "T1", shop)
+    sale = `{"owner":"bo","siret":"00000000000001"}`
+    replies = simulate(() => tasks.map_index(2, i => {
+      if i == 0 {
+        report(network.ann, shop, "2027-02")
+      } else {
+        admin.post("/shops/{shop}/sale", sale)
+      }
+    }))
+
+    summaries = admin.get("/shops/{shop}/summaries").int_at("items.size")
+    expect admin.get("/shops/{shop}/history").int_at("items.size") == summaries
+    if replies[0].end is :status(201) { expect summaries == 1 }
+
+    is_sold = admin.get("/shops/{shop}").text_at("standing") == "closed"
+    expect network.bo.get("/shops").int_at("items.size") == if is_sold { 2 } else { 1 }
+    expect (admin.get("/terminals/T1").text_at("shop") != shop) == is_sold
+    if replies[1].end is :status(201) { expect is_sold }
+  })
+}
+
+test "moves that are a microsecond apart survive a power loss" {
+  with_network(network => {
+    _ = place(network.admin, "T1", network.anns, "2027-02-01T00:00:00.000001Z")
+    before = place(network.admin, "T1", network.bos, "2027-02-01T00:00:00.000002Z")
+    scenarios.power_loss()
+    scenarios.start([])
+    expect network.admin.get("/terminals/T1").body == before.body
+  })
 }
