@@ -1,21 +1,122 @@
-// A check of the built server, for what a simulation can't show: real sockets and files, and speed.
-// It's run in an empty folder, with the program's path in PROGRAM and its address in URL.
+// A check of the built server, for what a simulation can't show: real sockets and files, the
+// largest requests, and speed. It's run in an empty folder, with the program's path in PROGRAM and
+// its address in URL.
 import exec
+import json { Json }
 import settings
+import tasks
+import time
 import web
+
+data Line is Json { category: Text, cents: Int }
+
+const password = "a long password"
+const payers = 20
+const payments_each = 250
 
 // Starts the server, and waits until it says that it's ready.
 fn start() -> exec.Child {
   program = settings.program("PROGRAM") else panic("PROGRAM isn't set")
-  options = exec.Start { output: :pipe, error: :inherit, overrides: exec.any_environment() }
+  options = exec.Start {
+    output: :pipe,
+    error: :discard,
+    env: [
+      exec.Variable { name: "ADMIN_NAME", value: "root" },
+      exec.Variable { name: "ADMIN_PASSWORD", value: password },
+    ],
+    overrides: exec.any_environment(),
+  }
+
   :started(server) = exec.start(program, options) else panic("the server didn't start")
   if Exec.stream(server, :output)?.next() is none { panic("the server didn't start") }
   server
 }
 
+fn put(api: web.Client, path: Url, body: Str) -> json.Doc {
+  json.parse(
+    api.request(path, web.Request { method: "PUT", body: :bytes("application/json", body) }).body
+  )
+}
+
+fn get(api: web.Client, path: Url) -> json.Doc { json.parse(api.get(path).body) }
+
+fn post(api: web.Client, path: Url, body: Str) -> json.Doc {
+  json.parse(api.post(path, :bytes("application/json", body)).body)
+}
+
+fn timed<E>(name: Str, work: fn() fails E) {
+  began = Clock.monotonic()
+  work()
+  Console.print("{name}: {(Clock.monotonic() - began).ms()} ms")
+}
+
 fn main() {
   url = settings.url("URL") else panic("URL isn't set")
+  var api = web.Client { site: web.site(url) }, server = start()
+  login = json.object().put("name", "root").put("password", password).finish()
+  api.auth = web.bearer_from_secret(post(api, "/login", login).at("token").text(), url)
+
+  // As many lines as are allowed, each with the longest name and the largest amount.
+  category = "É".repeat(50)
+  lines = List.filled(1_000, Line { category, cents: 100_000_000_000 })
+  _ = put(api, "/categories/{category}", `{"class":"eligible"}`)
+
+  bakery = `{"owner":"root","name":"Au Bon Pain","siret":"73282932000074","trade":"bakery"}`
+  shop = post(api, "/shops", bakery).at("id").text()
+  _ = post(api, "/terminals/T1/moves", json.object().put("shop", shop).finish())
+
+  // These are over in Paris, and less than a year old there, even as a month turns.
+  this_month = time.date(Clock.now()).year_month()
+  timed(
+    "11 of the largest summaries",
+    () => for age in reverse 1..=11 {
+      month = this_month.plus_months(-age) else panic("that's a month")
+      _ = put(
+        api,
+        "/shops/{shop}/summaries/{month.text()}",
+        json.object().put("lines", lines).finish(),
+      )
+    },
+  )
+
+  timed("listing them", () => {
+    if get(api, "/shops/{shop}/summaries").at("items").items().count() != 11 {
+      panic("a month is lost")
+    }
+  })
+
+  payment = json.object().put("at", Clock.now() + 1s).put("cents", 950).finish()
+  timed("the largest basket", () => {
+    basket = json.object().put("at", Clock.now()).put("cents", 100_000_000_000).put("lines", lines)
+    verdict = put(api, "/terminals/T1/payments/largest", basket.finish())
+      .at("decision")
+      .at("verdict")
+      .text()
+    if verdict != "approved" { panic("the largest basket wasn't approved") }
+  })
+
+  timed("{payers * payments_each} payments", () => {
+    _ = tasks.map_index(
+      payers,
+      payer => for i in 0..payments_each {
+        _ = put(api, "/terminals/T1/payments/p{payer}-{i}", payment)
+      },
+    )
+  })
+
+  // They're really on the disk.
+  _ = exec.stop(server, :kill, 0s)
   server = start()
-  _ = web.Client { site: web.site(url) }.get("/healthz")
+  timed("listing them", () => {
+    var count = 0, cursor: Text? = ""
+    while cursor is some(from) {
+      page = get(api, "/shops/{shop}/terminals/T1/payments?limit=200&from={from}")
+      count += page.at("items").items().count()
+      cursor = page.at("next").opt_text()
+    }
+
+    if count != payers * payments_each + 1 { panic("a payment is lost") }
+  })
+
   if exec.stop(server, :term, 10s) is not :exited(0) { panic("the server didn't stop cleanly") }
 }
