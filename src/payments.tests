@@ -1,5 +1,7 @@
+import json
 import tasks
 import server/scenarios { Reply, day, move_clock }
+import ./sales { Line }
 import ./scenes { grant_full, pay, place, report, with_network }
 
 with scenarios
@@ -54,9 +56,14 @@ test "a shop that's limited to eligible items can take only their price" {
     _ = place(network.admin, "T1", network.anns)
     move_clock(1h)
 
-    lines = `[{"category":"bread","cents":300},{"category":"wine","cents":900},{"category":"buns","cents":50}]`
+    lines = [
+      Line { category: "bread", cents: 300 },
+      Line { category: "wine", cents: 900 },
+      Line { category: "buns", cents: 50 },
+    ]
+
     for (cents, verdict) in [(300, "approved"), (301, "over_eligible_amount")] {
-      body = "\{\"at\":\"{half_past}\",\"cents\":{cents},\"lines\":{lines}\}"
+      body = json.object().put("at", half_past).put("cents", cents).put("lines", lines).finish()
       reply = network.bank.put("/terminals/T1/payments/p{cents}", body)
       expect reply.text_at("decision.verdict") == verdict
     }
@@ -160,5 +167,21 @@ test "a terminal's payments are listed by time, a page at a time" {
     expect references(network.bank.get("{path}?from={first.text_at("next")}")) == ["b"]
     expect references(network.bank.get("{path}?since={half_past}")) == ["a"]
     expect references(network.bank.get("{path}?until={half_past}")) == ["b"]
+  })
+}
+
+test "the earliest and latest times are handled" {
+  with_network(network => {
+    (bank, first, last) = (network.bank, "0000-01-01T00:00:00Z", "9999-12-31T23:59:59Z")
+    _ = place(network.admin, "T1", network.anns, first)
+    expect pay(bank, "T1", "p1", first).text_at("decision.verdict") == "shop_not_accepted"
+    expect pay(bank, "T1", "p2", last).status() == 400
+
+    // In UTC this is before the year 0, and so an hour before the terminal came.
+    expect pay(bank, "T1", "p3", "0000-01-01T00:00:00+01:00").text_at("decision.verdict")
+      == "no_shop"
+
+    expect references(bank.get("/terminals/T1/payments?since={first}&until={last}")) == ["p1"]
+    expect references(bank.get("/terminals/T1/payments?since={last}&until={first}")).is_empty()
   })
 }

@@ -10,7 +10,11 @@ pub type Serial = Text
 // moment, so a terminal can't be at two shops at once.
 pub data Terminal { moves: Timeline<Text?> = Timeline() }
 
-pub fn Terminal.placed_at(self, moment: Moment) -> Text? { @moves.at(moment) else none }
+pub fn Terminal.placed_at(self, moment: Moment) -> Text? {
+  claim if @moves.at(moment) is some(place) { result == place } else { result is none }
+
+  @moves.at(moment) else none
+}
 
 // When it first came to one of these shops, and when it left them for good, if it has.
 pub fn Terminal.time_among(self, shop_ids: [Text]) -> (Moment, Moment?)? {
