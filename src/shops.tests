@@ -137,3 +137,20 @@ test "a change of trade admits no shop that wasn't accepted" {
     }
   })
 }
+
+test "a buyer reports from the month of the sale, however late the sale is reported" {
+  with_network(network => {
+    move_clock(day * 130)
+    (admin, bo) = (log_in("root"), log_in("bo"))
+    bought = sell_to(admin, network.anns, "bo", 3, "2027-03-31T22:00:00Z")  // April, in Paris
+
+    expect report(bo, bought, "2027-03").text_at("error") == "month_out_of_turn"
+    for (month, standing) in [
+      ("2027-04", "probation"),
+      ("2027-05", "probation"),
+      ("2027-06", "full"),
+    ] {
+      expect report(bo, bought, month).text_at("standing") == standing
+    }
+  })
+}

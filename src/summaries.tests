@@ -126,3 +126,63 @@ test "a shop is held to its own trade's thresholds" {
     expect report(admin, shop, "2027-02", bread: 30, wine: 70).text_at("standing") == "probation"
   })
 }
+
+test "after an old month is corrected, the shop is still judged on its latest year" {
+  with_network(network => {
+    (ann, shop) = (network.ann, network.anns)
+    first = YearMonth { year: 2026, month: 3 }
+    for month in first.through(calendar.shift(first, 10)) { _ = report(ann, shop, "{month}") }
+
+    corrected = report(network.admin, shop, "2026-03", bread: 0, wine: 100)
+    expect corrected.text_at("latest_month") == "2027-01"
+    expect corrected.text_at("accepts") == "everything"
+    expect corrected.text_at("lapses_at") == "2027-04-30T22:00:00.000Z"
+
+    // A larger correction shows that the old month does count.
+    expect report(network.admin, shop, "2026-03", bread: 0, wine: 251).text_at("standing")
+      == "eligible_only"
+    expect report(ann, shop, "2027-02").status() == 201
+  })
+}
+
+test "the sales of a former trade can't excuse a month" {
+  with_network(network => {
+    shop = network.anns
+    _ = report(network.ann, shop, "2026-08", bread: 1_000_000)
+    _ = network.admin.put("/shops/{shop}/trade", `{"trade":"restaurant"}`)
+
+    scenarios.move_clock(day * 200)
+    (ann, september) = (scenes.log_in("ann"), YearMonth { year: 2026, month: 9 })
+    for month in september.through(calendar.shift(september, 9)) {
+      _ = report(ann, shop, "{month}")
+    }
+
+    expect report(ann, shop, "2027-07", wine: 10_000).text_at("standing") == "eligible_only"
+
+    // As a bakery, it had an August that would have made up for July.
+    expect report(ann, shop, "2027-08", wine: 10_000).text_at("standing") == "ended"
+  })
+}
+
+test "nothing but catching up revives a lapsed shop" {
+  with_network(network => {
+    shop = network.anns
+    scenes.grant_full(network.ann, shop)
+    scenarios.move_clock(day * 100)
+    (admin, ann) = (scenes.log_in("root"), scenes.log_in("ann"))
+
+    for (reply, standing) in [
+      (admin.post("/shops/{shop}/review", ""), "full"),
+      (report(ann, shop, "2027-01"), "full"),
+      (report(admin, shop, "2027-01", wine: 100), "eligible_only"),
+      (admin.put("/shops/{shop}/trade", `{"trade":"grocer"}`), "probation"),
+    ] {
+      expect reply.text_at("standing") == standing and reply.text_at("accepts") == "nothing"
+      expect reply.text_at("lapses_at") == "2027-04-30T22:00:00.000Z"
+    }
+
+    // It's June, so February isn't enough.
+    expect report(ann, shop, "2027-02").text_at("accepts") == "nothing"
+    expect report(ann, shop, "2027-03").text_at("accepts") == "eligible_items"
+  })
+}
