@@ -11,6 +11,8 @@ pub fn start_of(month: YearMonth) -> Moment { paris.start_of_day(month.first_day
 
 // This is for months near the clock's own, and not for one that a client has only named.
 pub fn shift(month: YearMonth, months: Int) -> YearMonth {
+  claim month.months_until(result) == months
+
   month.plus_months(months) else panic("the clock is far from the years 0 and 9999")
 }
 

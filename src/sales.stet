@@ -38,11 +38,15 @@ spec fn is_listed_as(class: Class, line: Line, categories: Categories) -> Bool {
   line.category is some(name) and categories.row(category_key(name)) == some(class)
 }
 
+// Only what a rule calls eligible counts as eligible, but every line counts in the total.
+pub spec fn Mix.adds_up(self, lines: [Line], categories: Categories) -> Bool {
+  @eligible_cents
+      == lines.sum(line => if is_listed_as(:eligible, line, categories) { line.cents } else { 0 })
+    and @total_cents == lines.sum(line => line.cents)
+}
+
 pub fn mix_of(lines: Lines, categories: Categories) -> Mix {
-  // Only what a rule calls eligible counts as eligible, but every line counts in the total.
-  claim result.eligible_cents
-    == lines.sum(line => if is_listed_as(:eligible, line, categories) { line.cents } else { 0 })
-  claim result.total_cents == lines.sum(line => line.cents)
+  claim result.adds_up(lines, categories)
 
   // No cent is both unclassified and eligible.
   claim result.eligible_cents + result.unclassified_cents <= result.total_cents

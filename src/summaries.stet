@@ -5,11 +5,11 @@ import time { YearMonth }
 import server/http { Request, Response, SignedIn }
 import server/verbs { Verbs }
 import ./access { Admin }
+import ./assessment { reassess }
 import ./calendar
 import ./paging { Listing, Wanted }
-import ./review { Month, Year }
 import ./sales { Class, Lines, Mix }
-import ./shop { Shop, Status, lapses_after }
+import ./shop { Shop }
 import ./shops
 import ./state { database, State, Summary }
 
@@ -70,29 +70,6 @@ fn review_now(admin: Admin, request: Request, id: Str) -> Response {
     state.shops.put(id, shop)
     http.json_of(200, shops.view(id, shop, tx.now))
   })
-}
-
-// Reviews the shop under the rules as they are now.
-fn reassess(state: State, id: Str, edit shop: Shop, now: Moment) {
-  latest = shop.latest_month else return
-  year = year_of(state, id, shop.judged_from, latest)
-  standing = review.next_standing(shop.standing(), year, state.policies.of(shop.trade))
-  shop.set_status(now, Status { standing, lapses_at: lapses_after(latest) })
-}
-
-// The twelve months up to `latest`, with nothing from before `first`.
-fn year_of(state: State, id: Str, first: YearMonth, latest: YearMonth) -> Year {
-  calendar.shift(latest, -11).through(latest).filter_map(month => Month {
-    month,
-    mix: try mix_in(state, id, first, month),
-    year_before: mix_in(state, id, first, calendar.shift(month, -12)),
-  })
-}
-
-fn mix_in(state: State, id: Str, first: YearMonth, month: YearMonth) -> Mix? {
-  if month < first { return none }
-  summary = try state.summaries.get((id, month))
-  sales.mix_of(summary.lines, state.categories)
 }
 
 data MonthView is Json { month: YearMonth, mix: Mix }
