@@ -1,10 +1,11 @@
 // Reviews a shop on its saved summaries. This gathers the months, and review.stet decides.
 import time { YearMonth }
+import ./books { Books, blame_carries_over, books_of }
 import ./calendar
 import ./review { Month, Year }
 import ./sales { Mix }
 import ./shop { Shop, Status, lapses_after }
-import ./state { State, Summary }
+import ./state { State }
 
 // Reviews the shop under the rules as they are now.
 pub fn reassess(state: State, id: Str, edit shop: Shop, now: Moment) {
@@ -15,55 +16,57 @@ pub fn reassess(state: State, id: Str, edit shop: Shop, now: Moment) {
   }
 
   claim shop == Shop { ..old shop, statuses: shop.statuses }
+  claim survives_one_month(state, id, old shop, shop)
 
   latest = shop.latest_month else return
   year = year_of(state, id, shop.judged_from, latest)
+  proof blame_carries_over(
+    Books { state, id, first: shop.judged_from, latest },
+    year,
+    state.policies.of(shop.trade).minimum_percent,
+  )
   standing = review.next_standing(shop.standing(), year, state.policies.of(shop.trade))
   shop.set_status(now, Status { standing, lapses_at: lapses_after(latest) })
 }
 
 // Whether the shop has the standing that its own latest year earns, given the one that it had.
 pub spec fn is_reviewed(state: State, id: Str, was: Shop, shop: Shop) -> Bool {
-  shop.latest_month is some(latest) and any year: Year {
-    is_year_of(state, id, shop.judged_from, latest, year)
+  books_of(state, id, shop) is some(books) and any year: Year {
+    books.has_year(year)
       and shop.standing()
         == review.next_standing(was.standing(), year, state.policies.of(shop.trade))
   }
 }
 
-// Whether these are just the months that count among the twelve up to `latest`, each of them once.
-spec fn is_year_of(
-  state: State,
-  id: Str,
-  first: YearMonth,
-  latest: YearMonth,
-  year: [Month],
-) -> Bool {
-  year.all(it => 0 <= it.month.months_until(latest) < 12 and is_as_saved(state, id, first, it))
-    and every i in 1..year.size { year[i - 1].month < year[i].month }
-    and every month: YearMonth {
-      if 0 <= month.months_until(latest) < 12 and counted(state, id, first, month) is not none {
-        year.any(it => it.month == month)
-      }
+// An established shop stays so if, but for one month, its saved sales have its trade's minimum.
+pub spec fn survives_one_month(state: State, id: Str, was: Shop, shop: Shop) -> Bool {
+  books = books_of(state, id, shop) else return true
+  minimum = state.policies.of(shop.trade).minimum_percent
+  every odd in 0..12 {
+    if was.standing().is_established() and books.has_share_but_for(odd, minimum) {
+      shop.standing().is_established()
     }
+  }
 }
 
 // The twelve months up to `latest`, with nothing from before `first`.
 fn year_of(state: State, id: Str, first: YearMonth, latest: YearMonth) -> Year {
-  claim is_year_of(state, id, first, latest, result)
+  spec books = Books { state, id, first, latest }
+  claim books.has_year(result)
+  claim result.sum(it => it.mix.eligible_cents) == books.eligible_up_to(12)
+  claim result.sum(it => it.mix.total_cents) == books.total_up_to(12)
 
   var year = List<Month>()
   for done in 0..12 {
     invariant year.size <= done
-    invariant every it in year { 12 - done <= it.month.months_until(latest) < 12 }
-    invariant every it in year { is_as_saved(state, id, first, it) }
+    invariant every it in year { books.has_month(it) and books.number(it.month) < done }
     invariant every i in 1..year.size { year[i - 1].month < year[i].month }
-    invariant every month: YearMonth {
-      if 12 - done <= month.months_until(latest) < 12
-          and counted(state, id, first, month) is not none {
-        year.any(it => it.month == month)
-      }
+    invariant every n in 0..done {
+      books.summary(n) is none or year.any(it => books.number(it.month) == n)
     }
+
+    invariant year.sum(it => it.mix.eligible_cents) == books.eligible_up_to(done)
+    invariant year.sum(it => it.mix.total_cents) == books.total_up_to(done)
 
     month = calendar.shift(latest, done - 11)
     mix = mix_in(state, id, first, month) else continue
@@ -74,25 +77,7 @@ fn year_of(state: State, id: Str, first: YearMonth, latest: YearMonth) -> Year {
   year
 }
 
-// A month's summary, unless it's from before `first`, when the shop had another trade or owner.
-spec fn counted(state: State, id: Str, first: YearMonth, month: YearMonth) -> Summary? {
-  if month >= first { state.summaries.row((id, month)) } else { none }
-}
-
-spec fn is_as_saved(state: State, id: Str, first: YearMonth, it: Month) -> Bool {
-  is_mix_in(state, id, first, it.month, it.mix) and every earlier: YearMonth {
-    if earlier.months_until(it.month) == 12 { is_mix_in(state, id, first, earlier, it.year_before) }
-  }
-}
-
-spec fn is_mix_in(state: State, id: Str, first: YearMonth, month: YearMonth, mix: Mix?) -> Bool {
-  summary = counted(state, id, first, month) else return mix is none
-  mix is some(it) and it.adds_up(summary.lines, state.categories)
-}
-
 fn mix_in(state: State, id: Str, first: YearMonth, month: YearMonth) -> Mix? {
-  claim is_mix_in(state, id, first, month, result)
-
   if month < first { return none }
   summary = try state.summaries.get((id, month))
   sales.mix_of(summary.lines, state.categories)

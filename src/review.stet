@@ -44,13 +44,22 @@ spec fn has_share(mixes: [Mix], percent: Int) -> Bool {
 
 spec fn mixes_of(months: [Month]) -> [Mix] { months.map(month => month.mix) }
 
-spec fn all_but(year: [Month], at: Int) -> [Mix] {
+pub spec fn all_but(year: [Month], at: Int) -> [Mix] {
   if 0 <= at < year.size { mixes_of(year[..at]) + mixes_of(year[at + 1..]) } else { mixes_of(year) }
+}
+
+pub proof fn leaving_out_subtracts(year: Year, at: Int) {
+  require 0 <= at < year.size
+
+  claim all_but(year, at).sum(mix => mix.eligible_cents)
+    == year.sum(it => it.mix.eligible_cents) - year[at].mix.eligible_cents
+  claim all_but(year, at).sum(mix => mix.total_cents)
+    == year.sum(it => it.mix.total_cents) - year[at].mix.total_cents
 }
 
 // Whether the shop would have had the share if that month were left out, or had been as it was the
 // year before.
-spec fn is_to_blame(year: [Month], at: Int, percent: Int) -> Bool {
+pub spec fn is_to_blame(year: [Month], at: Int, percent: Int) -> Bool {
   has_share(all_but(year, at), percent)
     or (year.get(at)?.year_before is some(usual)
       and has_share(all_but(year, at) + [usual], percent))

@@ -39,14 +39,15 @@ spec fn is_listed_as(class: Class, line: Line, categories: Categories) -> Bool {
 }
 
 // Only what a rule calls eligible counts as eligible, but every line counts in the total.
-pub spec fn Mix.adds_up(self, lines: [Line], categories: Categories) -> Bool {
-  @eligible_cents
-      == lines.sum(line => if is_listed_as(:eligible, line, categories) { line.cents } else { 0 })
-    and @total_cents == lines.sum(line => line.cents)
+pub spec fn eligible_in(lines: [Line], categories: Categories) -> Int {
+  lines.sum(line => if is_listed_as(:eligible, line, categories) { line.cents } else { 0 })
 }
 
+pub spec fn total_of(lines: [Line]) -> Int { lines.sum(line => line.cents) }
+
 pub fn mix_of(lines: Lines, categories: Categories) -> Mix {
-  claim result.adds_up(lines, categories)
+  claim result.eligible_cents == eligible_in(lines, categories)
+  claim result.total_cents == total_of(lines)
 
   // No cent is both unclassified and eligible.
   claim result.eligible_cents + result.unclassified_cents <= result.total_cents

@@ -1,0 +1,97 @@
+// What a shop's saved summaries say. Only claims use this, and it shares no code with the review
+// that they check.
+import time { YearMonth }
+import ./review { Month, Percent, Year }
+import ./sales { Mix }
+import ./shop { Shop }
+import ./state { State, Summary }
+
+// One shop's summaries. Those before `first` are from another trade, and don't count.
+pub data Books { state: State, id: Text, first: YearMonth, latest: YearMonth }
+
+// Returns none for a shop that hasn't reported yet.
+pub spec fn books_of(state: State, id: Str, shop: Shop) -> Books? {
+  Books { state, id, first: shop.judged_from, latest: try shop.latest_month }
+}
+
+// The latest year's months are numbered 0 to 11, and those of the year before -12 to -1.
+pub spec fn Books.number(self, month: YearMonth) -> Int { 11 - month.months_until(@latest) }
+
+pub spec fn Books.summary(self, n: Int) -> Summary? {
+  if not -12 <= n < 12 { return none }
+  month = try @latest.plus_months(n - 11)
+  if month >= @first { @state.summaries.row((@id, month)) } else { none }
+}
+
+pub spec fn Books.eligible(self, n: Int) -> Int {
+  summary = @summary(n) else return 0
+  sales.eligible_in(summary.lines, @state.categories)
+}
+
+pub spec fn Books.total(self, n: Int) -> Int {
+  summary = @summary(n) else return 0
+  sales.total_of(summary.lines)
+}
+
+spec fn Books.has_mix(self, n: Int, mix: Mix?) -> Bool {
+  found = mix else return @summary(n) is none
+  @summary(n) is not none
+    and found.eligible_cents == @eligible(n)
+    and found.total_cents == @total(n)
+}
+
+pub spec fn Books.has_month(self, it: Month) -> Bool {
+  n = @number(it.month)
+  0 <= n < 12 and @has_mix(n, it.mix) and @has_mix(n - 12, it.year_before)
+}
+
+// Whether these are all the months of the latest year that count, each of them once.
+pub spec fn Books.has_year(self, year: [Month]) -> Bool {
+  year.all(it => @has_month(it))
+    and every i in 1..year.size { year[i - 1].month < year[i].month }
+    and every n in 0..12 {
+      @summary(n) is none or year.any(it => @number(it.month) == n)
+    }
+}
+
+// The sales of the latest year's first months.
+pub spec fn Books.eligible_up_to(self, end: Int) -> Int {
+  range_list(0, end).sum(n => @eligible(n))
+}
+
+pub spec fn Books.total_up_to(self, end: Int) -> Int { range_list(0, end).sum(n => @total(n)) }
+
+// Whether the latest year would have this share if the month `odd` were left out, or had been as it
+// was the year before.
+pub spec fn Books.has_share_but_for(self, odd: Int, percent: Int) -> Bool {
+  eligible = @eligible_up_to(12) - @eligible(odd)
+  total = @total_up_to(12) - @total(odd)
+  @summary(odd) is not none
+    and (reaches(eligible, total, percent)
+      or reaches(eligible + @eligible(odd - 12), total + @total(odd - 12), percent))
+}
+
+spec fn reaches(eligible: Int, total: Int, percent: Int) -> Bool {
+  total > 0 and 100 * eligible >= percent * total
+}
+
+// A month that's to blame in the books is also to blame in the year that's gathered from them.
+pub proof fn blame_carries_over(books: Books, year: Year, percent: Percent) {
+  require books.has_year(year)
+  require year.sum(it => it.mix.eligible_cents) == books.eligible_up_to(12)
+  require year.sum(it => it.mix.total_cents) == books.total_up_to(12)
+
+  claim every odd in 0..12 {
+    if books.has_share_but_for(odd, percent) {
+      any at in 0..year.size { review.is_to_blame(year, at, percent) }
+    }
+  } by {
+    if year.find_where(it => books.number(it.month) == odd) is some(at) {
+      prove books.has_month(year[at])
+      review.leaving_out_subtracts(year, at)
+      prove year[at].mix.eligible_cents == books.eligible(odd)
+        and year[at].mix.total_cents == books.total(odd)
+      prove review.is_to_blame(year, at, percent)
+    }
+  }
+}
