@@ -1,52 +1,53 @@
 // Reviews a shop on its saved summaries. This gathers the months, and review.stet decides.
 import time { YearMonth }
-import ./books { Books, blame_carries_over, books_of }
+import ./books { Books, blame_carries_over }
 import ./calendar
-import ./review { Month, Year }
+import ./review { Month, Standing, Year }
 import ./sales { Mix }
 import ./shop { Shop, Status, lapses_after }
 import ./state { State }
 
-// Reviews the shop under the rules as they are now.
-pub fn reassess(state: State, id: Str, edit shop: Shop, now: Moment) {
-  claim if shop.latest_month is none {
-    shop == old shop
-  } else {
-    is_reviewed(state, id, old shop, shop)
-  }
+// Reviews a saved shop under the rules as they are now, and saves what comes of it.
+pub fn reassess(edit state: State, id: Str, now: Moment) -> Shop {
+  claim state.shops.row(id) == some(result)
+  claim (old state).shops.row(id) is some(was)
+    and result == Shop { ..was, statuses: result.statuses }
+  claim is_earned(old state, id, result.standing())
+  claim if must_stay_established(old state, id) { result.standing().is_established() }
 
-  claim shop == Shop { ..old shop, statuses: shop.statuses }
-  claim survives_one_month(state, id, old shop, shop)
-
-  latest = shop.latest_month else return
+  var shop = state.known_shop(id)
+  latest = shop.latest_month else return shop
+  policy = state.policies.of(shop.trade)
   year = year_of(state, id, shop.judged_from, latest)
   proof blame_carries_over(
     Books { state, id, first: shop.judged_from, latest },
     year,
-    state.policies.of(shop.trade).minimum_percent,
+    policy.minimum_percent,
   )
-  standing = review.next_standing(shop.standing(), year, state.policies.of(shop.trade))
+
+  standing = review.next_standing(shop.standing(), year, policy)
   shop.set_status(now, Status { standing, lapses_at: lapses_after(latest) })
+  state.shops.put(id, shop)
+  shop
 }
 
-// Whether the shop has the standing that its own latest year earns, given the one that it had.
-pub spec fn is_reviewed(state: State, id: Str, was: Shop, shop: Shop) -> Bool {
-  books_of(state, id, shop) is some(books) and any year: Year {
-    books.has_year(year)
-      and shop.standing()
-        == review.next_standing(was.standing(), year, state.policies.of(shop.trade))
+// Whether this is the standing that the shop's own latest year earns it, in its own trade.
+spec fn is_earned(state: State, id: Str, standing: Standing) -> Bool {
+  shop = state.shops.row(id) else return false
+  latest = shop.latest_month else return standing == shop.standing()
+  any year: Year {
+    Books { state, id, first: shop.judged_from, latest }.has_year(year)
+      and standing == review.next_standing(shop.standing(), year, state.policies.of(shop.trade))
   }
 }
 
-// An established shop stays so if, but for one month, its saved sales have its trade's minimum.
-pub spec fn survives_one_month(state: State, id: Str, was: Shop, shop: Shop) -> Bool {
-  books = books_of(state, id, shop) else return true
+// Whether the shop is established, and but for one month its saved sales have its trade's minimum.
+spec fn must_stay_established(state: State, id: Str) -> Bool {
+  shop = state.shops.row(id) else return false
+  latest = shop.latest_month else return false
+  books = Books { state, id, first: shop.judged_from, latest }
   minimum = state.policies.of(shop.trade).minimum_percent
-  every odd in 0..12 {
-    if was.standing().is_established() and books.has_share_but_for(odd, minimum) {
-      shop.standing().is_established()
-    }
-  }
+  shop.standing().is_established() and any odd in 0..12 { books.has_share_but_for(odd, minimum) }
 }
 
 // The twelve months up to `latest`, with nothing from before `first`.

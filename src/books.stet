@@ -3,16 +3,10 @@
 import time { YearMonth }
 import ./review { Month, Percent, Year }
 import ./sales { Mix }
-import ./shop { Shop }
 import ./state { State, Summary }
 
 // One shop's summaries. Those before `first` are from another trade, and don't count.
 pub data Books { state: State, id: Text, first: YearMonth, latest: YearMonth }
-
-// Returns none for a shop that hasn't reported yet.
-pub spec fn books_of(state: State, id: Str, shop: Shop) -> Books? {
-  Books { state, id, first: shop.judged_from, latest: try shop.latest_month }
-}
 
 // The latest year's months are numbered 0 to 11, and those of the year before -12 to -1.
 pub spec fn Books.number(self, month: YearMonth) -> Int { 11 - month.months_until(@latest) }

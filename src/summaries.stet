@@ -41,14 +41,14 @@ fn submit(
     if not is_correction {
       check_new_month(shop, month, tx.now)
       shop.latest_month = month
+      state.shops.put(id, shop)
     } else if not access.is_admin(caller) {
       fail error.conflict("only an administrator can correct a month", code: "already_reported")
     }
 
     state.summaries.put((id, month), Summary { lines: new.lines })
-    reassess(state, id, edit shop, tx.now)
-    state.shops.put(id, shop)
-    http.json_of(if is_correction { 200 } else { 201 }, shops.view(id, shop, tx.now))
+    reviewed = reassess(edit state, id, tx.now)
+    http.json_of(if is_correction { 200 } else { 201 }, shops.view(id, reviewed, tx.now))
   })
 }
 
@@ -65,10 +65,8 @@ fn check_new_month(shop: Shop, month: YearMonth, now: Moment) {
 // New rules otherwise reach a shop with its next summary.
 fn review_now(admin: Admin, request: Request, id: Str) -> Response {
   database.write(request, admin, (state, tx) => {
-    var shop = state.open_shop(id)
-    reassess(state, id, edit shop, tx.now)
-    state.shops.put(id, shop)
-    http.json_of(200, shops.view(id, shop, tx.now))
+    _ = state.open_shop(id)
+    http.json_of(200, shops.view(id, reassess(edit state, id, tx.now), tx.now))
   })
 }
 
