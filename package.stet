@@ -9,3 +9,5 @@ limits src/main.stet
   // A standing comes only from a review or a change of trade, so that their claims cover it.
   only src/assessment, src/shop may use src/shop.Shop.set_status
   only src/shop, src/terminals may use src/timeline.Timeline.set
+  // Some of the rules in src/state.stet are only proved, so no change may opt out.
+  nobody may use saved_state.Tx.skip_proof

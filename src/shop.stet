@@ -71,6 +71,7 @@ pub fn Shop.set_status(edit self, now: Moment, status: Status) {
     if moment < now { @acceptance_at(moment) == (old self).acceptance_at(moment) }
   }
 
+  claim @statuses.before(now) == (old self).statuses.before(now)
   claim @standing() == status.standing
 
   latest = @statuses.entries.last()

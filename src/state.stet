@@ -128,6 +128,13 @@ pub State is saved_state.Stored {
     kept_closed_are_fixed = tx.keeps_rule("a closed shop never changes", closed_are_fixed)
     proved require kept_closed_are_fixed
 
+    same_history = shops.all_changes(before.shops, (_, was, now) => {
+      was is none or now?.statuses.before(tx.now) == was?.statuses.before(tx.now)
+    })
+
+    kept_same_history = tx.keeps_rule("a shop's history is never rewritten", same_history)
+    proved require kept_same_history
+
     no_moves = terminals.all_changes(before.terminals, (_, _, _) => false)
     tx.guard_rule("only administrators move terminals", is_admin or no_moves)
 
@@ -138,5 +145,21 @@ pub State is saved_state.Stored {
     kept_payments_are_fixed =
       tx.keeps_rule("a payment is never rewritten or removed", payments_are_fixed)
     proved require kept_payments_are_fixed
+
+    // What follows is proved for every route, and never run.
+    if not tx.skips_proof {
+      proved require every id: Text { keeps_the_past(before, after, id, tx.now) }
+    }
+  }
+}
+
+// What a shop could accept in the past stays as it was, unless it turns out to have closed by then.
+spec fn keeps_the_past(before: State, after: State, id: Str, now: Moment) -> Bool {
+  was = before.shops.row(id) else return true
+  shop = after.shops.row(id) else return false
+  every moment: Moment {
+    if moment < now and not shop.is_closed_at(moment) {
+      shop.acceptance_at(moment) == was.acceptance_at(moment)
+    }
   }
 }

@@ -1,7 +1,8 @@
 // These tests break each rule in `State.rules` on purpose. The routes never do, so nothing else
 // would notice if a rule were weakened or removed.
 import ./payment { Amount }
-import ./shop { Closure, Status }
+import ./shop { Closure, Status, lapses_after }
+import ./timeline { Timeline }
 
 // Returns whether the rules let Ann make this edit, when she has this role.
 fn is_allowed(role: Role, make_edit: fn(edit State)) -> Bool {
@@ -26,6 +27,7 @@ fn sample_state() -> State {
   state.categories.put("bread", :eligible)
   for owner in ["ann", "bo"] { state.shops.put("{owner}'s", sample_shop(owner)) }
   state.shops.put("closed", Shop { ..sample_shop("bo"), closure })
+  state.shops.put("accepted", accepted_shop())
   state.summaries.put(("ann's", january), Summary { lines: [] })
   state.payments.put(("T1", "p1"), sample_payment(100))
   state
@@ -40,6 +42,22 @@ fn sample_shop(owner: Str) -> Shop {
     opened_at: Moment.epoch(),
     judged_from: january,
   }
+}
+
+const full = Status { standing: :full, lapses_at: lapses_after(january) }
+
+// It has had full acceptance for two hours when the edit is made.
+fn accepted_shop() -> Shop {
+  var shop = Shop { ..sample_shop("dominique"), latest_month: january }
+  shop.set_status(Moment.epoch() - 2h, full)
+  shop
+}
+
+// Returns whether the rules let an administrator make this edit to an accepted shop.
+fn may_edit_shop(make_edit: fn(edit Shop)) -> Bool {
+  var shop = accepted_shop()
+  make_edit(edit shop)
+  is_allowed(:admin, state => state.shops.put("accepted", shop))
 }
 
 fn sample_payment(cents: Amount) -> CheckedPayment {
@@ -101,4 +119,13 @@ test "a closed shop never changes" {
   expect not is_allowed(:admin, state => {
     _ = state.shops.update("closed", it => it.closure = none)
   })
+}
+
+test "a shop's history is never rewritten" {
+  (now, ended) = (Moment.epoch(), Status { ..full, standing: :ended })
+  expect may_edit_shop(shop => shop.statuses.set(now, ended))
+  expect not may_edit_shop(shop => shop.statuses.set(now - 1us, ended))
+  expect not may_edit_shop(shop => shop.statuses.set(now - 2h, ended))
+  expect not may_edit_shop(shop => shop.statuses.set(now - 3h, full))
+  expect not may_edit_shop(shop => shop.statuses = Timeline())
 }

@@ -25,6 +25,11 @@ pub fn Timeline.at<T: Copy + Equal>(self, moment: Moment) -> T? {
   some(entry.value)
 }
 
+// The changes that took effect before this moment.
+pub fn Timeline.before<T: Copy + Equal>(self, moment: Moment) -> [Entry<T>] {
+  @entries[..@entries.find_where(entry => moment <= entry.since) else @entries.size]
+}
+
 // Records a change, which may be older than others that are already known. It replaces one that
 // was recorded for the very same moment.
 pub fn Timeline.set<T: Copy + Equal>(edit self, since: Moment, take value: T) {
