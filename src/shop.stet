@@ -65,6 +65,9 @@ pub fn Shop.acceptance_at(self, moment: Moment) -> Acceptance {
 
 pub fn Shop.standing(self) -> Standing { @statuses.entries.last()?.value.standing else :pending }
 
+// Returns none for a shop that has never been reviewed.
+pub fn Shop.lapses_at(self) -> Moment? { @statuses.entries.last()?.value.lapses_at }
+
 pub fn Shop.set_status(edit self, now: Moment, status: Status) {
   // What the shop could accept in the past stays as it was.
   claim every moment: Moment {
@@ -72,7 +75,7 @@ pub fn Shop.set_status(edit self, now: Moment, status: Status) {
   }
 
   claim @statuses.before(now) == (old self).statuses.before(now)
-  claim @standing() == status.standing
+  claim @standing() == status.standing and @lapses_at() == status.lapses_at
 
   latest = @statuses.entries.last()
   if latest?.value == status { return }
@@ -86,6 +89,7 @@ pub fn Shop.change_trade(edit self, trade: Trade, now: Moment) {
   claim @trade == trade
   claim @standing().is_accepted() == (old self).standing().is_accepted()
   claim if trade != old @trade { not @standing().is_established() }
+  claim @lapses_at() == (old self).lapses_at()
 
   if trade == @trade { return }
   @trade = trade

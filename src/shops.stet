@@ -47,7 +47,7 @@ pub fn view(id: Str, shop: Shop, now: Moment) -> ShopView {
     opened_at: shop.opened_at,
     standing: if shop.closure is none { standing_name(shop.standing()) } else { "closed" },
     accepts: shop.acceptance_at(now),
-    lapses_at: shop.statuses.entries.last()?.value.lapses_at,
+    lapses_at: shop.lapses_at(),
     latest_month: shop.latest_month,
     closed_at: shop.closure?.at,
   }

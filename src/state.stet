@@ -4,9 +4,10 @@ import time { YearMonth }
 import server/saved_state { Tx }
 import server/store
 import ./access { Role }
+import ./calendar
 import ./payment { Decision, Payment }
 import ./sales { Categories, Lines }
-import ./shop { Shop }
+import ./shop { Shop, lapses_after }
 import ./terminal { Terminal }
 import ./trades { Policies }
 
@@ -128,12 +129,7 @@ pub State is saved_state.Stored {
     kept_closed_are_fixed = tx.keeps_rule("a closed shop never changes", closed_are_fixed)
     proved require kept_closed_are_fixed
 
-    same_history = shops.all_changes(before.shops, (_, was, now) => {
-      was is none or now?.statuses.before(tx.now) == was?.statuses.before(tx.now)
-    })
-
-    kept_same_history = tx.keeps_rule("a shop's history is never rewritten", same_history)
-    proved require kept_same_history
+    standing_rules(before, after, edit tx)
 
     no_moves = terminals.all_changes(before.terminals, (_, _, _) => false)
     tx.guard_rule("only administrators move terminals", is_admin or no_moves)
@@ -151,6 +147,57 @@ pub State is saved_state.Stored {
       proved require every id: Text { keeps_the_past(before, after, id, tx.now) }
     }
   }
+}
+
+// The rules on what a shop is judged by, and on what's saved of its reviews.
+inline fn standing_rules(before: State, after: State, edit tx: Tx) {
+  same_history = all_shop_edits(before, after, (_, was, shop) => {
+    shop.statuses.before(tx.now) == was.statuses.before(tx.now)
+  })
+
+  kept_same_history = tx.keeps_rule("a shop's history is never rewritten", same_history)
+  proved require kept_same_history
+
+  months_in_turn = all_shop_edits(before, after, (id, was, shop) => {
+    if shop.latest_month == was.latest_month { return true }
+    month = shop.latest_month else return false
+    is_next = if was.latest_month is some(last) {
+      last.months_until(month) == 1
+    } else {
+      month >= was.judged_from
+    }
+
+    is_next and month < calendar.month_at(tx.now) and after.summaries.has((id, month))
+  })
+
+  kept_months_in_turn =
+    tx.keeps_rule("a shop's latest month moves only to the next, with its summary", months_in_turn)
+  proved require kept_months_in_turn
+
+  lapses_on_time = all_shop_edits(before, after, (_, was, shop) => {
+    (shop.latest_month == was.latest_month and shop.lapses_at() == was.lapses_at())
+      or (shop.latest_month is some(month) and shop.lapses_at() == lapses_after(month))
+  })
+
+  kept_lapses_on_time =
+    tx.keeps_rule("a standing lapses by the latest month reported", lapses_on_time)
+  proved require kept_lapses_on_time
+
+  trade_starts_afresh = all_shop_edits(before, after, (_, was, shop) => {
+    if shop.trade == was.trade { return shop.judged_from == was.judged_from }
+    shop.judged_from == calendar.month_at(tx.now) and not shop.standing().is_established()
+  })
+
+  kept_trade_starts_afresh =
+    tx.keeps_rule("a shop is judged afresh just when its trade changes", trade_starts_afresh)
+  proved require kept_trade_starts_afresh
+}
+
+// Whether `rule` holds of each shop that was edited, given its id, and its row before and after.
+inline fn all_shop_edits(before: State, after: State, rule: fn(Text, Shop, Shop) -> Bool) -> Bool {
+  after.shops.all_changes(before.shops, (id, old_row, new_row) => {
+    if old_row is some(was) and new_row is some(shop) { rule(id, was, shop) } else { true }
+  })
 }
 
 // What a shop could accept in the past stays as it was, unless it turns out to have closed by then.

@@ -7,8 +7,13 @@ import ./timeline { Timeline }
 // Returns whether the rules let Ann make this edit, when she has this role.
 fn is_allowed(role: Role, make_edit: fn(edit State)) -> Bool {
   before = sample_state()
-  var after = copy before, tx = saved_state.fake_tx("ann", Moment.epoch(), role.rank)
+  var after = copy before
   make_edit(edit after)
+  passes_rules(role, before, after)
+}
+
+fn passes_rules(role: Role, before: State, after: State) -> Bool {
+  var tx = saved_state.fake_tx("ann", edited_at, role.rank)
   saved_state.run_rules(before, after, edit tx)
   tx.broken_rule is none
 }
@@ -20,6 +25,7 @@ fn needs_admin(make_edit: fn(edit State)) -> Bool {
 }
 
 const january = YearMonth { year: 2027, month: 1 }
+const edited_at = calendar.start_of(YearMonth { year: 2027, month: 5 })
 const closure = Closure { at: Moment.epoch(), successor: none }
 
 fn sample_state() -> State {
@@ -49,7 +55,7 @@ const full = Status { standing: :full, lapses_at: lapses_after(january) }
 // It has had full acceptance for two hours when the edit is made.
 fn accepted_shop() -> Shop {
   var shop = Shop { ..sample_shop("dominique"), latest_month: january }
-  shop.set_status(Moment.epoch() - 2h, full)
+  shop.set_status(edited_at - 2h, full)
   shop
 }
 
@@ -87,9 +93,7 @@ test "an owner only adds summaries, and for their own shops" {
   expect is_allowed(:owner, state => state.summaries.put(("ann's", february), empty))
   expect needs_admin(state => state.summaries.put(("bo's", february), empty))
   expect needs_admin(state => state.summaries.remove(("ann's", january)))
-  expect needs_admin(state => {
-    _ = state.shops.update("bo's", it => it.latest_month = january)
-  })
+  expect needs_admin(state => { _ = state.shops.update("bo's", it => it.name = "Chez Ann") })
 }
 
 test "a new shop starts with no approval" {
@@ -122,10 +126,58 @@ test "a closed shop never changes" {
 }
 
 test "a shop's history is never rewritten" {
-  (now, ended) = (Moment.epoch(), Status { ..full, standing: :ended })
-  expect may_edit_shop(shop => shop.statuses.set(now, ended))
-  expect not may_edit_shop(shop => shop.statuses.set(now - 1us, ended))
-  expect not may_edit_shop(shop => shop.statuses.set(now - 2h, ended))
-  expect not may_edit_shop(shop => shop.statuses.set(now - 3h, full))
+  ended = Status { ..full, standing: :ended }
+  expect may_edit_shop(shop => shop.statuses.set(edited_at, ended))
+  expect not may_edit_shop(shop => shop.statuses.set(edited_at - 1us, ended))
+  expect not may_edit_shop(shop => shop.statuses.set(edited_at - 2h, ended))
+  expect not may_edit_shop(shop => shop.statuses.set(edited_at - 3h, full))
   expect not may_edit_shop(shop => shop.statuses = Timeline())
+}
+
+// Returns whether a shop may be given this latest month, when it had that one.
+fn may_report(previous: Int?, next: Int?, has_summary: Bool) -> Bool {
+  var before = sample_state(), shop = sample_shop("ann")
+  shop.latest_month = previous.map(month => calendar.shift(january, month - 1))
+  before.shops.put("ann's", shop)
+
+  var after = copy before
+  shop.latest_month = next.map(month => calendar.shift(january, month - 1))
+  if shop.latest_month is some(month) {
+    shop.set_status(edited_at, Status { standing: :refused, lapses_at: lapses_after(month) })
+    if has_summary { after.summaries.put(("ann's", month), Summary { lines: [] }) }
+  }
+
+  after.shops.put("ann's", shop)
+  passes_rules(:admin, before, after)
+}
+
+// The months are those of 2027. The shop is judged from January, and it's now May.
+test may_report {
+  none, 2, true  => true
+  none, 0, true  => false
+  2, 3, true     => true
+  2, 3, false    => false
+  2, 4, true     => false
+  2, 1, true     => false
+  2, none, false => false
+  4, 5, true     => false
+}
+
+test "a standing lapses by the latest month reported" {
+  moved = Status { ..full, lapses_at: full.lapses_at + each(-1ms, 1ms) }
+  expect not may_edit_shop(shop => shop.set_status(edited_at, moved))
+}
+
+test "a shop is judged afresh just when its trade changes" {
+  expect may_edit_shop(shop => shop.change_trade(:grocer, edited_at))
+  expect not may_edit_shop(shop => shop.judged_from = calendar.month_at(edited_at))
+  expect not may_edit_shop(shop => {
+    shop.change_trade(:grocer, edited_at)
+    shop.judged_from = january
+  })
+
+  expect not may_edit_shop(shop => {
+    shop.change_trade(:grocer, edited_at)
+    shop.set_status(edited_at, full)
+  })
 }
