@@ -125,6 +125,21 @@ pub State is saved_state.Stored {
     kept_start_pending = tx.keeps_rule("a new shop starts with no approval", start_pending)
     proved require kept_start_pending
 
+    buyers_start_afresh = all_shop_edits(before, after, (id, _, sold) => {
+      sale = sold.closure else return true
+      new_id = sale.successor else return true
+      bought = shops.get(new_id) else return false
+      not before.shops.has(new_id)
+        and bought.predecessor == id
+        and bought.opened_at == sale.at
+        and bought.judged_from == calendar.month_at(sale.at)
+        and bought.latest_month is none
+    })
+
+    kept_buyers_start_afresh =
+      tx.keeps_rule("a buyer gets a new shop, which starts at the sale", buyers_start_afresh)
+    proved require kept_buyers_start_afresh
+
     closed_are_fixed = shops.all_old_rows(before.shops, shop => shop.closure is none)
     kept_closed_are_fixed = tx.keeps_rule("a closed shop never changes", closed_are_fixed)
     proved require kept_closed_are_fixed
@@ -145,6 +160,7 @@ pub State is saved_state.Stored {
     // What follows is proved for every route, and never run.
     if not tx.skips_proof {
       proved require every id: Text { keeps_the_past(before, after, id, tx.now) }
+      proved require every key: PaymentKey { is_decided_on_arrival(before, after, key) }
     }
   }
 }
@@ -209,4 +225,13 @@ spec fn keeps_the_past(before: State, after: State, id: Str, now: Moment) -> Boo
       shop.acceptance_at(moment) == was.acceptance_at(moment)
     }
   }
+}
+
+// A new payment is saved with the decision for its own terminal, time and amounts.
+spec fn is_decided_on_arrival(before: State, after: State, key: PaymentKey) -> Bool {
+  checked = after.payments.row(key) else return true
+  before.payments.row(key) is not none
+    or if payment.decide(before, key.0, checked.payment) returns decision {
+      checked.decision == decision
+    }
 }

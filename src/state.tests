@@ -181,3 +181,25 @@ test "a shop is judged afresh just when its trade changes" {
     shop.set_status(edited_at, full)
   })
 }
+
+// Returns whether the rules allow a sale that's reported late, with this edit to the buyer's shop.
+fn may_sell(make_edit: fn(edit Shop)) -> Bool {
+  at = calendar.start_of(january)
+  var bought = Shop { ..sample_shop("cyril"), opened_at: at, predecessor: "accepted" }
+  make_edit(edit bought)
+  is_allowed(:admin, state => {
+    _ = state.shops.update("accepted", it => it.closure = Closure { at, successor: "new" })
+    state.shops.put("new", bought)
+  })
+}
+
+test "a buyer gets a new shop, which starts at the sale" {
+  expect may_sell(bought => bought.name = "Chez Cyril")
+  expect not may_sell(bought => bought.predecessor = none)
+  expect not may_sell(bought => bought.opened_at = edited_at)
+  expect not may_sell(bought => bought.judged_from = calendar.month_at(edited_at))
+  expect not may_sell(bought => bought.latest_month = january)
+
+  successor = each("bo's", "nowhere")
+  expect not may_edit_shop(shop => shop.closure = Closure { at: edited_at, successor })
+}

@@ -31,11 +31,40 @@ pub fn Terminal.holder_at(self, state: State, moment: Moment) -> Text? {
   claim if @placed_at(moment) is none { result is none }
   claim if @placed_at(moment) is some(id) and is_open(state, id, moment) { result == id }
 
+  // It passes through each sale in turn, and by the first claim, through all that there were by
+  // then.
+  claim any sales: Sales {
+    result == passed_to(state, @placed_at(moment), moment, sales)
+  }
+
   var holder = @placed_at(moment)
+  spec var followed = Sales { count: 0 }
   loop {
+    invariant followed.count >= 0
+      and holder == passed_to(state, @placed_at(moment), moment, followed)
+
     shop = state.known_shop(try holder)
     if not shop.is_closed_at(moment) { return holder }
     holder = shop.closure?.successor
+    spec followed = Sales { count: followed.count + 1 }
+  }
+}
+
+spec data Sales { count: Int }
+
+// Who had the terminals of the shop `start` at that moment, following at most this many sales. If
+// a shop closed with no buyer, nobody did.
+spec fn passed_to(state: State, start: Text?, moment: Moment, sales: Sales) -> Text? {
+  require (start?.size else 0) <= Size.max_items()
+  claim (result?.size else 0) <= Size.max_items()
+  decreases sales.count
+
+  if sales.count <= 0 { return start }
+  id = try passed_to(state, start, moment, Sales { count: sales.count - 1 })
+  if state.shops.row(id)?.closure is some(closure) and closure.at <= moment {
+    closure.successor
+  } else {
+    id
   }
 }
 
