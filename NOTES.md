@@ -7,7 +7,9 @@
 - **May one unusual month narrow acceptance?** SPEC.md only says that it can't end it. Here it can
   take a shop from full to eligible items only, for as long as it pulls the year below the full share.
 - **Should a buyer be accepted on the day of the sale?** Here they take no vouchers until they've
-  reported the month of the sale, since anything sooner would rest on the seller's approval.
+  reported a month, since anything sooner would rest on the seller's approval.
+- **Must a buyer's first month be that of the sale?** Here it may be that one or any later one, just
+  as a new shop chooses its first. So a buyer can leave out a bad start, by waiting longer.
 - **Should owners register shops and move terminals themselves?** Here only administrators do, since
   an owner could otherwise invent a branch with good sales and move a terminal to it.
 
@@ -20,6 +22,7 @@
    could accept then.
 6. A payment is recorded once, and the answer that it was given is never rewritten.
 7. Only administrators set the rules, and an owner sees and reports only their own shops' sales.
+8. What a shop could accept in the past stays as it was, unless it turns out to have closed by then.
 
 ## Other rules
 ### Sales
@@ -52,7 +55,8 @@
 - A serial number has up to 64 capital letters, digits and hyphens. Its first move registers it.
 - A move may be dated in the past, and then holds until the next known one. One with the same time
   as another replaces it, which is how to correct a mistake. It can't be to a shop that had closed by
-  then, or hadn't been bought yet.
+  then, or hadn't been bought yet. If the shop later turns out to have been sold by then, the
+  terminal went to the buyer.
 
 ### Payments and accounts
 - A payment's time is the terminal's, and is trusted. It may be any time ago, or five minutes ahead.

@@ -75,26 +75,56 @@ changes that decision, `revised` has the new one.
 
 ## What's proved
 
+The proofs are about calls that return, and take the store's word for what it saves.
+
 - The eligible part of a summary or a basket is exactly its lines that a rule calls eligible, and
   its total is all of its lines. Matching a line's spelling to a rule's is only tested.
-- A review keeps an established shop established if it would reach the minimum with any one month
-  left out, or replaced by the same month of the year before. Apart from that, a review of some sales
-  accepts just the shops that have the minimum. It gives full acceptance only with the full share,
-  and establishes a shop only after its probation. Gathering the months to review is only tested.
+- A review is given exactly the shop's own saved months, from the twelve up to its latest, and its
+  own trade's thresholds. No month from before that of a change of trade counts, even as the year
+  before. The standing that comes of it is the one that's saved.
+- A review keeps an established shop established if its saved sales would reach the minimum with any
+  one month left out, or replaced by the same month of the year before. That holds of every review,
+  whatever came before it. Apart from that, a review of some sales accepts just the shops that have
+  the minimum. It gives full acceptance only with the full share, and establishes a shop only after
+  its probation. That a review follows each summary is only tested.
 - A terminal's moves give it at most one place at each moment, and recording a move changes only the
   time from then until the next known move.
+- A terminal is held by the shop where it was last put, or by whoever had bought that shop by then,
+  through any number of sales. It's never held by a closed shop, and by none after a closure with no
+  buyer.
 - A payment is approved exactly when the shop that held the terminal at that moment could then
-  accept everything, or could accept eligible items and the basket has enough of them. That shop is
-  never a closed one, and is where the terminal was last put, if that was still open. Following a
-  terminal through a sale, and passing the request's values to this decision, are only tested.
-- Setting a shop's standing leaves what it could accept in the past alone, and a change of trade
-  leaves no shop established.
-- No route rewrites or removes a payment, changes a closed shop or a shop's owner, or creates a shop
-  that already has a standing.
+  accept everything, or could accept eligible items and the basket has enough of them.
+- A change of trade accepts no shop that wasn't accepted, and doesn't move its lapse.
+
+These are proved of every route that writes:
+
+- What a shop could accept in the past stays as it was, and so does its history. The exception is a
+  sale or a closure that's reported late, after whose date the shop accepts nothing. "The past" is
+  by the server's clock.
+- A shop's latest month moves only to the next one, once that's over and its summary is saved. A
+  lapse is only ever set by the latest month. Which month a moment is in, and the date of a month's
+  lapse, are only tested.
+- The month that a shop is judged from moves only with its trade, to the month of the change, and
+  the shop is then not established.
+- A new shop has no standing. A buyer's shop is always a new one, which opens at the time of the
+  sale and is judged from that month.
+- No shop is removed or given another owner, and a closed one never changes.
+- A payment is saved with the decision for its own terminal, time and amounts, and is never
+  rewritten or removed.
+
+That a route saves the values that its request has, replies with what it saved, and accepts a valid
+request, is only tested.
 
 ## What's only checked or tested
 
-Which role may change each table is checked on every write. Who may read what is tested, by trying
-each route as each kind of caller. So are the order of months, the date of a lapse, lists, races,
-and recovery from crashes and disk faults. test/run.stet sends the built server its largest
-summaries and baskets, and 5,000 payments.
+Which role may change each table is checked on every write. The compiler lets only the review's
+module and the shop's own call the function that sets a standing.
+
+- src/years.tests takes the server through years of random summaries, corrections, rule changes,
+  sales, moves and payments, and compares its answers and refusals with a plain model's.
+- Shops with random seasons report one odd month to the server, and have to stay established through
+  the two years of reviews that see it.
+- Who may read what is tested by trying each route as each kind of caller. src/privacy.tests also
+  changes a shop's sales or payments, and expects no reply to another owner to differ.
+- Lists, races, and recovery from crashes and disk faults are tested. test/run.stet sends the built
+  server its largest summaries and baskets, and 5,000 payments.

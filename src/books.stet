@@ -1,5 +1,5 @@
-// What a shop's saved summaries say. Only claims use this, and it shares no code with the review
-// that they check.
+// What a shop's saved summaries say. Only claims use this, so keep it apart from the code in
+// assessment.stet that they check.
 import time { YearMonth }
 import ./review { Month, Percent, Year }
 import ./sales { Mix }
