@@ -95,6 +95,9 @@ The proofs are about calls that return, and take the store's word for what it sa
 - A payment is approved exactly when the shop that held the terminal at that moment could then
   accept everything, or could accept eligible items and the basket has enough of them.
 - A change of trade accepts no shop that wasn't accepted, and doesn't move its lapse.
+- A month's summary is shown only to the shop's owner or an administrator, with the lines that were
+  saved. Anyone else's refusal for a shop is the same whatever is saved, even if there's no such
+  shop. That each route makes this check, with the real caller, is only tested.
 
 These are proved of every route that writes:
 

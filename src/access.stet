@@ -34,6 +34,27 @@ pub fn shop(state: State, caller: SignedIn<Text>, id: Str) -> Shop {
   found
 }
 
+// Nothing calls this. It proves that a refusal is the same whatever is saved, so that it can't tell
+// an outsider anything of a shop or its sales, or even that there is one.
+pub fn refusal_tells_nothing(
+  one: State,
+  other: State,
+  caller: SignedIn<Text>,
+  id: Str,
+) -> ProofOnly<Bool> fails nothing {
+  claim result
+
+  is_owner = one.shops.get(id)?.owner_id == caller.id or other.shops.get(id)?.owner_id == caller.id
+  if is_owner or caller.role >= Role.admin.rank { return proof_only(true) }
+  (first, second) = (refusal(one, caller, id), refusal(other, caller, id))
+  proof_only(first is not none and identical(first, second))
+}
+
+fn refusal(state: State, caller: SignedIn<Text>, id: Str) -> error.Error? {
+  _ = shop(state, caller, id) catch failure { return failure }
+  none
+}
+
 // A page of the shops that the caller may see.
 pub fn shop_page<T: Owned>(
   state: State,

@@ -4,7 +4,7 @@ import json { Json }
 import time { YearMonth }
 import server/http { Request, Response, SignedIn }
 import server/verbs { Verbs }
-import ./access { Admin }
+import ./access { Admin, Role }
 import ./assessment { reassess }
 import ./calendar
 import ./paging { Listing, Wanted }
@@ -88,17 +88,32 @@ LineView is Json { writes_null = true }
 data SummaryView is Json { month: YearMonth, mix: Mix, lines: List<LineView> }
 
 fn show(caller: SignedIn<Text>, request: Request, id: Str, month: YearMonth) -> SummaryView {
-  database.read(request, state => {
-    _ = access.shop(state, caller, id)
-    summary = error.found(state.summaries.get((id, month)))
-    lines = summary.lines.map(line => {
-      LineView {
-        category: line.category,
-        cents: line.cents,
-        class: sales.classify(line, state.categories),
-      }
-    })
+  database.read(request, state => summary_view(state, caller, id, month))
+}
 
-    SummaryView { month, mix: sales.mix_of(summary.lines, state.categories), lines }
+fn summary_view(state: State, caller: SignedIn<Text>, id: Str, month: YearMonth) -> SummaryView {
+  claim if succeeds {
+    state.shops.row(id)?.owner_id == caller.id or caller.role >= Role.admin.rank
+  }
+
+  claim if succeeds {
+    state.summaries.row((id, month)) is some(saved)
+      and result.mix.eligible_cents == sales.eligible_in(saved.lines, state.categories)
+      and result.lines.size == saved.lines.size
+      and every i, line in saved.lines {
+        result.lines[i].cents == line.cents and result.lines[i].category == line.category
+      }
+  }
+
+  _ = access.shop(state, caller, id)
+  summary = error.found(state.summaries.get((id, month)))
+  lines = summary.lines.map(line => {
+    LineView {
+      category: line.category,
+      cents: line.cents,
+      class: sales.classify(line, state.categories),
+    }
   })
+
+  SummaryView { month, mix: sales.mix_of(summary.lines, state.categories), lines }
 }
