@@ -59,7 +59,6 @@ fn year_of(state: State, id: Str, first: YearMonth, latest: YearMonth) -> Year {
 
   var year = List<Month>()
   for done in 0..12 {
-    invariant year.size <= done
     invariant every it in year { books.has_month(it) and books.number(it.month) < done }
     invariant every i in 1..year.size { year[i - 1].month < year[i].month }
     invariant every n in 0..done {
