@@ -212,3 +212,17 @@ test "one odd month never ends a seasonal shop, in any of the reviews that see i
     }
   })
 }
+
+test "a shop that opens two months a year finishes its probation in its second season" {
+  with_network(network => {
+    scenarios.move_clock(day * 200)
+    (ann, july) = (scenes.log_in("ann"), YearMonth { year: 2026, month: 7 })
+    standings = july.through(calendar.shift(july, 12)).map(month => {
+      bread = if month.month is 7 | 8 { 100 } else { 0 }
+      report(ann, network.anns, "{month}", bread).text_at("standing")
+    })
+
+    expect standings[..12].all(it => it == "probation")
+    expect standings[12] == "full"
+  })
+}
