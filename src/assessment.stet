@@ -14,6 +14,9 @@ pub fn reassess(edit state: State, id: Str, now: Moment) -> Shop {
     and result == Shop { ..was, statuses: result.statuses }
   claim is_earned(old state, id, result.standing())
   claim if must_stay_established(old state, id) { result.standing().is_established() }
+  claim if (old state).shops.row(id) is some(was) and not was.standing().is_established() {
+    result.standing().is_established() == has_passed_probation(old state, id)
+  }
 
   var shop = state.known_shop(id)
   latest = shop.latest_month else return shop
@@ -48,6 +51,17 @@ spec fn must_stay_established(state: State, id: Str) -> Bool {
   books = Books { state, id, first: shop.judged_from, latest }
   minimum = state.policies.of(shop.trade).minimum_percent
   shop.standing().is_established() and any odd in 0..12 { books.has_share_but_for(odd, minimum) }
+}
+
+// Whether the shop is on probation, has its trade's minimum, and has had sales in enough months.
+spec fn has_passed_probation(state: State, id: Str) -> Bool {
+  shop = state.shops.row(id) else return false
+  latest = shop.latest_month else return false
+  books = Books { state, id, first: shop.judged_from, latest }
+  policy = state.policies.of(shop.trade)
+  shop.standing() is :probation(since)
+    and books.has_share(policy.minimum_percent)
+    and books.months_with_sales(since) >= policy.probation_months
 }
 
 // The twelve months up to `latest`, with nothing from before `first`.

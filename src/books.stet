@@ -65,6 +65,22 @@ pub spec fn Books.has_share_but_for(self, odd: Int, percent: Int) -> Bool {
       or reaches(eligible + @eligible(odd - 12), total + @total(odd - 12), percent))
 }
 
+pub spec fn Books.has_share(self, percent: Int) -> Bool {
+  reaches(@eligible_up_to(12), @total_up_to(12), percent)
+}
+
+// How many of the months from `since` to the latest had sales, however long ago they were.
+pub spec fn Books.months_with_sales(self, since: YearMonth) -> Int {
+  range_list(0, since.months_until(@latest) + 1).count(n => @had_sales(since.plus_months(n)))
+}
+
+spec fn Books.had_sales(self, month: YearMonth?) -> Bool {
+  month is some(it)
+    and it >= @first
+    and @state.summaries.row((@id, it)) is some(summary)
+    and sales.total_of(summary.lines) > 0
+}
+
 spec fn reaches(eligible: Int, total: Int, percent: Int) -> Bool {
   total > 0 and 100 * eligible >= percent * total
 }

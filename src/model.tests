@@ -67,7 +67,7 @@ pub fn Model.review(edit self, index: Int) {
     @has_share(shop, others, asked.minimum) or @has_share(shop, others + [odd - 12], asked.minimum)
   })
 
-  served = year.count(month => {
+  served = shop.reports.keys().count(month => {
     month >= shop.probation_from and shop.reports.get(month) != Sold { bread: 0, buns: 0, wine: 0 }
   })
 

@@ -1,4 +1,6 @@
+import json
 import server/scenarios { day }
+import ./review { ProbationMonths }
 import ./scenes { report, with_network }
 
 with scenarios
@@ -224,5 +226,31 @@ test "a shop that opens two months a year finishes its probation in its second s
 
     expect standings[..12].all(it => it == "probation")
     expect standings[12] == "full"
+  })
+}
+
+test "whichever months a shop opens in, its probation is that many months with sales" (
+  is_open: [Bool; 11],
+  probation: ProbationMonths,
+) {
+  set_time_limit(120s)
+  with_network(network => {
+    policy = json.object()
+      .put("minimum_percent", 50)
+      .put("full_percent", 80)
+      .put("probation_months", probation)
+    _ = network.admin.put("/trades/bakery", policy.finish())
+    scenarios.move_clock(day * 366 * 11)
+
+    // It always opens in March, and sells only bread.
+    ann = scenes.log_in("ann")
+    var month = YearMonth { year: 2026, month: 3 }, served = 0
+    while served < probation {
+      has_sales = month.month == 3 or is_open[(month.month + 8) % 12]
+      if has_sales { served += 1 }
+      reply = report(ann, network.anns, "{month}", bread: if has_sales { 100 } else { 0 })
+      expect reply.text_at("standing") == if served < probation { "probation" } else { "full" }
+      month = calendar.shift(month, 1)
+    }
   })
 }
