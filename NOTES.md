@@ -39,7 +39,8 @@
   reach it then, and apply to all the months that are reviewed.
 - A share is weighted by sales, and isn't rounded. No sales at all reach no share.
 - Probation starts with the month that brings a shop to the minimum, and counts only months with
-  sales, including past ones that it reports on joining. An ended shop comes back through probation.
+  sales, including past ones that it reports on joining. They needn't be in one year, so a seasonal
+  shop serves it over several. An ended shop comes back through probation.
 - A shop is established once it's past probation. Below the minimum, it keeps eligible items if it
   would have the minimum with one month left out, or as that month was the year before. So one that
   reports no sales at all is ended only after up to two years.

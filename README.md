@@ -85,8 +85,10 @@ The proofs are about calls that return, and take the store's word for what it sa
 - A review keeps an established shop established if its saved sales would reach the minimum with any
   one month left out, or replaced by the same month of the year before. That holds of every review,
   whatever came before it. Apart from that, a review of some sales accepts just the shops that have
-  the minimum. It gives full acceptance only with the full share, and establishes a shop only after
-  its probation. That a review follows each summary is only tested.
+  the minimum. It gives full acceptance only with the full share. That a review follows each summary
+  is only tested.
+- A review establishes a shop exactly when it's on probation, has the minimum, and has had sales in
+  enough of its saved months since probation began, however many years they span.
 - A terminal's moves give it at most one place at each moment, and recording a move changes only the
   time from then until the next known move.
 - A terminal is held by the shop where it was last put, or by whoever had bought that shop by then,

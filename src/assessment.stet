@@ -28,7 +28,13 @@ pub fn reassess(edit state: State, id: Str, now: Moment) -> Shop {
     policy.minimum_percent,
   )
 
-  standing = review.next_standing(shop.standing(), year, policy)
+  served = if shop.standing() is :probation(since) {
+    months_with_sales(state, id, shop.judged_from, since, latest)
+  } else {
+    0
+  }
+
+  standing = review.next_standing(shop.standing(), year, served, policy)
   shop.set_status(now, Status { standing, lapses_at: lapses_after(latest) })
   state.shops.put(id, shop)
   shop
@@ -38,9 +44,11 @@ pub fn reassess(edit state: State, id: Str, now: Moment) -> Shop {
 spec fn is_earned(state: State, id: Str, standing: Standing) -> Bool {
   shop = state.shops.row(id) else return false
   latest = shop.latest_month else return standing == shop.standing()
+  books = Books { state, id, first: shop.judged_from, latest }
+  served = if shop.standing() is :probation(since) { books.months_with_sales(since) } else { 0 }
+  policy = state.policies.of(shop.trade)
   any year: Year {
-    Books { state, id, first: shop.judged_from, latest }.has_year(year)
-      and standing == review.next_standing(shop.standing(), year, state.policies.of(shop.trade))
+    books.has_year(year) and standing == review.next_standing(shop.standing(), year, served, policy)
   }
 }
 
@@ -89,6 +97,27 @@ fn year_of(state: State, id: Str, first: YearMonth, latest: YearMonth) -> Year {
   }
 
   year
+}
+
+// A seasonal shop can take years over its probation, so this looks further back than `year_of`.
+fn months_with_sales(
+  state: State,
+  id: Str,
+  first: YearMonth,
+  since: YearMonth,
+  latest: YearMonth,
+) -> Int {
+  claim result == Books { state, id, first, latest }.months_with_sales(since)
+
+  var count = 0
+  for n in 0..since.months_until(latest) + 1 {
+    month = calendar.shift(since, n)
+    if month < first { continue }
+    summary = state.summaries.get((id, month)) else continue
+    if summary.lines.any(line => line.cents > 0) { count += 1 }
+  }
+
+  count
 }
 
 fn mix_in(state: State, id: Str, first: YearMonth, month: YearMonth) -> Mix? {

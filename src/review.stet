@@ -6,7 +6,7 @@ import ./sales { Mix }
 
 pub type Percent = Int where 1 <= it <= 100
 
-// One month is no probation at all, and a review sees only twelve.
+// One month is no probation at all.
 pub type ProbationMonths = Int where 2 <= it <= 12
 
 // What the administrators ask of one trade. The percentages are shares of eligible sales.
@@ -65,7 +65,8 @@ pub spec fn is_to_blame(year: [Month], at: Int, percent: Int) -> Bool {
       and has_share(all_but(year, at) + [usual], percent))
 }
 
-pub fn next_standing(previous: Standing, year: Year, policy: Policy) -> Standing {
+// `served` is how many months of its probation the shop has behind it, which may span many years.
+pub fn next_standing(previous: Standing, year: Year, served: Int, policy: Policy) -> Standing {
   spec has_minimum = has_share(mixes_of(year), policy.minimum_percent)
   spec has_full = has_share(mixes_of(year), policy.full_percent)
 
@@ -91,10 +92,7 @@ pub fn next_standing(previous: Standing, year: Year, policy: Policy) -> Standing
   // The only way to become established is to serve the whole probation.
   claim if not previous.is_established() {
     result.is_established()
-      == (has_minimum
-        and previous is :probation(since)
-        and year.count(it => it.month >= since and it.mix.total_cents > 0)
-          >= policy.probation_months)
+      == (has_minimum and previous is :probation(_) and served >= policy.probation_months)
   }
 
   latest = year.last() else return previous
@@ -108,10 +106,7 @@ pub fn next_standing(previous: Standing, year: Year, policy: Policy) -> Standing
   earned: Standing = if whole.reaches(policy.full_percent) { :full } else { :eligible_only }
   match previous {
     :pending | :refused | :ended => :probation(latest.month)
-    :probation(since) => {
-      served = year.count(it => it.month >= since and it.mix.total_cents > 0)
-      if served >= policy.probation_months { earned } else { previous }
-    }
+    :probation(_) => if served >= policy.probation_months { earned } else { previous }
     :eligible_only | :full => earned
   }
 }

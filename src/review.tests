@@ -13,7 +13,13 @@ fn standings(history: [Sold]) -> List<Standing> {
   for at, sold in history {
     year_before = if year.size == 12 { some(year.remove(0).mix) } else { none }
     year.push(Month { month: nth_month(at), mix: mix(sold), year_before })
-    standing = next_standing(standing, year, sample_policy)
+    served = if standing is :probation(since) {
+      history[nth_month(0).months_until(since)..=at].count(it => it != (0, 0))
+    } else {
+      0
+    }
+
+    standing = next_standing(standing, year, served, sample_policy)
     all.push(standing)
   }
 
@@ -97,6 +103,15 @@ test "a second review of the same sales changes nothing" (
 ) {
   var ordered = copy year
   for at in 0..ordered.size { ordered[at].month = nth_month(at) }
-  once = next_standing(previous, ordered, policy)
-  expect next_standing(once, ordered, policy) == once
+  once = review_of(previous, ordered, policy)
+  expect review_of(once, ordered, policy) == once
+}
+
+// Reviews a shop that has reported just this year.
+fn review_of(previous: Standing, year: Year, policy: Policy) -> Standing {
+  served = year.count(it => {
+    previous is :probation(since) and it.month >= since and it.mix.total_cents > 0
+  })
+
+  next_standing(previous, year, served, policy)
 }
