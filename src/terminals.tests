@@ -1,5 +1,5 @@
 import tasks
-import server/scenarios { wait }
+import server/scenarios { move_clock, wait }
 import ./scenes { place, with_network }
 
 with scenarios
@@ -48,5 +48,20 @@ test "a terminal that's moved to two shops at once ends up at one" {
     (admin, shops) = (network.admin, [network.anns, network.bos])
     _ = simulate(only: [], () => tasks.map_index(2, i => place(admin, "T1", shops[i])))
     expect shops.sum(shop => admin.get("/shops/{shop}/terminals").int_at("items.size")) == 1
+  })
+}
+
+test "a move isn't answered and then undone, after a fast clock has been put right" {
+  with_network(network => {
+    scenes.grant_full(network.ann, network.anns)
+    move_clock(2h)
+    _ = place(network.admin, "T1", network.anns)
+    move_clock(-1h)
+    expect place(network.admin, "T1", network.bos).status() == 409
+
+    move_clock(2h)
+    expect place(network.admin, "T1", network.bos).status() == 201
+    paid = scenes.pay(network.bank, "T1", "p1", "2027-03-01T12:04:00Z")
+    expect paid.text_at("decision.verdict") == "shop_not_accepted"
   })
 }
