@@ -31,14 +31,32 @@ data NewMove is Json { shop: Text??, at: Moment? = none }
 fn move(admin: Admin, request: Request, serial: Serial, new: NewMove) -> Response {
   shop_id = error.check_field("shop", new.shop, "is needed")
   database.write(request, admin, (state, tx) => {
-    at = calendar.past_or_now(new.at, tx.now)
-    if shop_id is some(id) { check_destination(state, id, at) }
-
-    var terminal = state.terminals.get(serial) else Terminal {}
-    terminal.moves.set(at, shop_id)
-    state.terminals.put(serial, terminal)
+    terminal = record_move(edit state, serial, shop_id, new.at, tx.now)
     http.json_of(201, view(state, serial, terminal, tx.now))
   })
+}
+
+fn record_move(
+  edit state: State,
+  serial: Str,
+  shop_id: Text?,
+  date: Moment?,
+  now: Moment,
+) -> Terminal {
+  claim if succeeds { state.terminals.row(serial) == some(result) }
+
+  // A move with no date holds from now on, so the terminal never goes back to a shop by itself.
+  claim every moment: Moment {
+    if succeeds and date is none and now <= moment { result.placed_at(moment) == shop_id }
+  }
+
+  at = calendar.past_or_now(date, now)
+  if shop_id is some(id) { check_destination(state, id, at) }
+
+  var terminal = state.terminals.get(serial) else Terminal {}
+  terminal.moves.set(at, shop_id)
+  state.terminals.put(serial, terminal)
+  terminal
 }
 
 fn check_destination(state: State, shop_id: Str, at: Moment) {

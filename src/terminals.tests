@@ -65,3 +65,20 @@ test "a move isn't answered and then undone, after a fast clock has been put rig
     expect paid.text_at("decision.verdict") == "shop_not_accepted"
   })
 }
+
+test "whatever the clock does, a terminal stays where its last answered move put it" (
+  moves: [(i8, Bool); 5],
+) {
+  set_time_limit(120s)
+  with_network(network => {
+    var last: Text = ""
+    for (minutes, is_anns) in moves {
+      move_clock(1m * Int(minutes))
+      shop = if is_anns { network.anns } else { network.bos }
+      if place(network.admin, "T1", shop).status() == 201 { last = shop }
+    }
+
+    move_clock(24h)
+    expect network.admin.get("/terminals/T1").text_at("shop") == last
+  })
+}
