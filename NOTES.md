@@ -58,6 +58,8 @@
   as another replaces it, which is how to correct a mistake. It can't be to a shop that had closed by
   then, or hadn't been bought yet. If the shop later turns out to have been sold by then, the
   terminal went to the buyer.
+- A move with no date holds from now on. If the server's clock has been set back to before the
+  terminal's last move, it gets 409 `clock_behind` until the clock has caught up.
 
 ### Payments and accounts
 - A payment's time is the terminal's, and is trusted. It may be any time ago, or five minutes ahead.

@@ -90,7 +90,8 @@ The proofs are about calls that return, and take the store's word for what it sa
 - A review establishes a shop exactly when it's on probation, has the minimum, and has had sales in
   enough of its saved months since probation began, however many years they span.
 - A terminal's moves give it at most one place at each moment, and recording a move changes only the
-  time from then until the next known move.
+  time from then until the next known move. A move with no date holds from then on, even if the
+  clock has been set back, unless it's refused.
 - A terminal is held by the shop where it was last put, or by whoever had bought that shop by then,
   through any number of sales. It's never held by a closed shop, and by none after a closure with no
   buyer.

@@ -54,6 +54,13 @@ fn record_move(
   if shop_id is some(id) { check_destination(state, id, at) }
 
   var terminal = state.terminals.get(serial) else Terminal {}
+
+  // The clock has been set back. Dropping the later move would lose it, if it's the clock that's
+  // wrong now.
+  if date is none and terminal.moves.entries.last() is some(last) and now < last.since {
+    fail error.conflict("its last move is later than the server's clock", code: "clock_behind")
+  }
+
   terminal.moves.set(at, shop_id)
   state.terminals.put(serial, terminal)
   terminal
