@@ -81,7 +81,8 @@ The proofs are about calls that return, and take the store's word for what it sa
   its total is all of its lines. Matching a line's spelling to a rule's is only tested.
 - A review is given exactly the shop's own saved months, from the twelve up to its latest, and its
   own trade's thresholds. No month from before that of a change of trade counts, even as the year
-  before. The standing that comes of it is the one that's saved.
+  before. The standing that comes of it is the one that's saved, and it takes effect at
+  once, unless the clock has been set back to before the shop's last change.
 - A review keeps an established shop established if its saved sales would reach the minimum with any
   one month left out, or replaced by the same month of the year before. That holds of every review,
   whatever came before it. Apart from that, a review of some sales accepts just the shops that have
@@ -129,7 +130,8 @@ module and the shop's own call the function that sets a standing.
 - src/years.tests takes the server through years of random summaries, corrections, rule changes,
   sales, moves and payments, and compares its answers and refusals with a plain model's.
 - Shops with random seasons report one odd month to the server, and have to stay established through
-  the two years of reviews that see it.
+  the two years of reviews that see it. The odd month is in their second or third year. In its first
+  year, a shop that misses its high season can be ended, as NOTES.md says.
 - Who may read what is tested by trying each route as each kind of caller. src/privacy.tests also
   changes a shop's sales or payments, and expects no reply to another owner to differ.
 - Lists, races, and recovery from crashes and disk faults are tested. test/run.stet sends the built

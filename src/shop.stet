@@ -74,6 +74,13 @@ pub fn Shop.set_status(edit self, now: Moment, status: Status) {
     if moment < now { @acceptance_at(moment) == (old self).acceptance_at(moment) }
   }
 
+  // It takes effect at once, unless the clock has been set back to before the last change.
+  claim every moment: Moment {
+    if now <= moment and (old @statuses).entries.all(entry => entry.since <= moment) {
+      @statuses.at(moment) == some(status)
+    }
+  }
+
   claim @statuses.before(now) == (old self).statuses.before(now)
   claim @standing() == status.standing and @lapses_at() == status.lapses_at
 

@@ -19,3 +19,10 @@ pub fn Policies.of(self, trade: Trade) -> edit Policy {
     :restaurant => @restaurant
   }
 }
+
+// The claims on a review call `of` too, so they wouldn't notice another trade's thresholds.
+claim every policies: Policies {
+  policies.of(:bakery) == policies.bakery
+    and policies.of(:grocer) == policies.grocer
+    and policies.of(:restaurant) == policies.restaurant
+}
