@@ -1,17 +1,32 @@
 # Notes
 
 ## Open questions
+- **Is a shop established before it has a year of sales?** Here it is, once it's past probation. But
+  if it's then shut for its first high season, there's no year before to excuse that, and its usual
+  low season ends it. That looks just like a shop that has changed what it sells. The alternative is
+  to end no established shop until it has reported a whole year.
+- **How far should a terminal's clock be trusted?** Here a payment may be dated any time ago. So a
+  terminal that has been moved or sold, and whose clock is set back, is approved on its old shop's
+  standing, even a year later. The alternative is a limit on how late a payment may arrive.
 - **What are the program's real thresholds?** SPEC.md gives none. Until an administrator sets them,
   the minimum and full shares are 50% and 80% for a bakery, 30% and 90% for a grocer, and 50% and 70%
   for a restaurant, with three months of probation. No category is eligible until one is listed.
 - **May one unusual month narrow acceptance?** SPEC.md only says that it can't end it. Here it can
   take a shop from full to eligible items only, for as long as it pulls the year below the full share.
+- **Is a month unusual if it comes every year?** Here any one month may be left out. So a shop whose
+  December of wine outweighs all its food keeps eligible items for good. So does one whose single
+  false month earned its standing, after that's corrected. The alternative is to excuse only a month
+  that differs from the year before, and to review a corrected shop's probation afresh.
+- **Should a month with no sales end a probation?** Here it does if it's the first after a change of
+  trade, as when a shop is shut for a refit. The alternative is to wait for a month with sales.
 - **Should a buyer be accepted on the day of the sale?** Here they take no vouchers until they've
   reported a month, since anything sooner would rest on the seller's approval.
 - **Must a buyer's first month be that of the sale?** Here it may be that one or any later one, just
   as a new shop chooses its first. So a buyer can leave out a bad start, by waiting longer.
 - **Should owners register shops and move terminals themselves?** Here only administrators do, since
   an owner could otherwise invent a branch with good sales and move a terminal to it.
+- **How is an administrator removed, or a password changed?** Here neither can be done. The
+  alternative is a higher role that can demote administrators, and a route for passwords.
 
 ## Rules that must always hold
 1. Sales that no rule classifies never count as eligible food.
@@ -46,11 +61,13 @@
   reports no sales at all is ended only after up to two years.
 - Acceptance lapses three months after the end of the last reported month. The shop keeps its
   `standing`, but `accepts` nothing until it catches up, and payments made in between stay declined.
+- If the server's clock is set back to before a shop's last change of standing, a new standing
+  replaces that one, and takes effect only when the clock has caught up.
 - A change of trade puts an accepted shop back on probation. Sales before that month no longer count.
 
 ### Sales of shops, and terminals
 - A sale closes the seller's shop, and opens a pending one with a new id, which has its terminals.
-  The seller keeps their own records, and the buyer reports from the month of the sale.
+  The seller keeps their own records, and the buyer reports no month before that of the sale.
 - A sale or a closure is final. It may be dated in the past, but not before the shop was registered
   or bought. No two open shops share a SIRET.
 - A serial number has up to 64 capital letters, digits and hyphens. Its first move registers it.

@@ -81,8 +81,8 @@ The proofs are about calls that return, and take the store's word for what it sa
   its total is all of its lines. Matching a line's spelling to a rule's is only tested.
 - A review is given exactly the shop's own saved months, from the twelve up to its latest, and its
   own trade's thresholds. No month from before that of a change of trade counts, even as the year
-  before. The standing that comes of it is the one that's saved, and it takes effect at
-  once, unless the clock has been set back to before the shop's last change.
+  before. The standing that comes of it is the one that's saved, and it takes effect at once, unless
+  the clock has been set back to before the shop's last change.
 - A review keeps an established shop established if its saved sales would reach the minimum with any
   one month left out, or replaced by the same month of the year before. That holds of every review,
   whatever came before it. Apart from that, a review of some sales accepts just the shops that have
