@@ -1,32 +1,14 @@
 # Notes
 
 ## Open questions
-- **Is a shop established before it has a year of sales?** Here it is, once it's past probation. But
-  if it's then shut for its first high season, there's no year before to excuse that, and its usual
-  low season ends it. That looks just like a shop that has changed what it sells. The alternative is
-  to end no established shop until it has reported a whole year.
 - **How far should a terminal's clock be trusted?** Here a payment may be dated any time ago. So a
   terminal that has been moved or sold, and whose clock is set back, is approved on its old shop's
   standing, even a year later. The alternative is a limit on how late a payment may arrive.
-- **What are the program's real thresholds?** SPEC.md gives none. Until an administrator sets them,
-  the minimum and full shares are 50% and 80% for a bakery, 30% and 90% for a grocer, and 50% and 70%
-  for a restaurant, with three months of probation. No category is eligible until one is listed.
-- **May one unusual month narrow acceptance?** SPEC.md only says that it can't end it. Here it can
-  take a shop from full to eligible items only, for as long as it pulls the year below the full share.
-- **Is a month unusual if it comes every year?** Here any one month may be left out. So a shop whose
-  December of wine outweighs all its food keeps eligible items for good. So does one whose single
-  false month earned its standing, after that's corrected. The alternative is to excuse only a month
-  that differs from the year before, and to review a corrected shop's probation afresh.
 - **Should a month with no sales end a probation?** Here it does if it's the first after a change of
   trade, as when a shop is shut for a refit. The alternative is to wait for a month with sales.
-- **Should a buyer be accepted on the day of the sale?** Here they take no vouchers until they've
-  reported a month, since anything sooner would rest on the seller's approval.
-- **Must a buyer's first month be that of the sale?** Here it may be that one or any later one, just
-  as a new shop chooses its first. So a buyer can leave out a bad start, by waiting longer.
-- **Should owners register shops and move terminals themselves?** Here only administrators do, since
-  an owner could otherwise invent a branch with good sales and move a terminal to it.
-- **How is an administrator removed, or a password changed?** Here neither can be done. The
-  alternative is a higher role that can demote administrators, and a route for passwords.
+- **How is a chief locked out?** Here they can't be, since no route changes a chief's role or sets
+  their password. So one who leaves, or whose password a thief has changed, keeps every right. The
+  alternative is for a new `ADMIN_NAME` to demote the earlier chiefs.
 
 ## Rules that must always hold
 1. Sales that no rule classifies never count as eligible food.
@@ -38,6 +20,7 @@
 6. A payment is recorded once, and the answer that it was given is never rewritten.
 7. Only administrators set the rules, and an owner sees and reports only their own shops' sales.
 8. What a shop could accept in the past stays as it was, unless it turns out to have closed by then.
+9. Nobody can change the role or the password of another member whose role is as high as their own.
 
 ## Other rules
 ### Sales
@@ -50,15 +33,24 @@
   at most 100 bytes.
 
 ### Standing
+- Until an administrator sets them, the minimum and full shares are 50% and 80% for a bakery, 30% and
+  90% for a grocer, and 50% and 70% for a restaurant, with three months of probation. No category is
+  eligible until one is listed.
 - A shop is reviewed after each summary or correction, and when an administrator asks. New rules
   reach it then, and apply to all the months that are reviewed.
 - A share is weighted by sales, and isn't rounded. No sales at all reach no share.
 - Probation starts with the month that brings a shop to the minimum, and counts only months with
   sales, including past ones that it reports on joining. They needn't be in one year, so a seasonal
   shop serves it over several. An ended shop comes back through probation.
-- A shop is established once it's past probation. Below the minimum, it keeps eligible items if it
-  would have the minimum with one month left out, or as that month was the year before. So one that
-  reports no sales at all is ended only after up to two years.
+- A correction doesn't reopen a probation that has been served.
+- A shop is established once it's past probation, even with less than a year of sales. Below the
+  minimum, it keeps eligible items if one month is unusual.
+- A month is unusual just when leaving it out, or taking it as it was the year before, restores the
+  minimum, even if it comes every year. So an established shop that reports no sales at all is ended
+  only after up to two years. Sales can't show a high season that a shop has never had, so missing
+  its first one can end it.
+- One month may narrow acceptance from full to eligible items, for as long as it pulls the year below
+  the full share.
 - Acceptance lapses three months after the end of the last reported month. The shop keeps its
   `standing`, but `accepts` nothing until it catches up, and payments made in between stay declined.
 - If the server's clock is set back to before a shop's last change of standing, a new standing
@@ -66,8 +58,10 @@
 - A change of trade puts an accepted shop back on probation. Sales before that month no longer count.
 
 ### Sales of shops, and terminals
+- Only administrators register shops and move terminals.
 - A sale closes the seller's shop, and opens a pending one with a new id, which has its terminals.
-  The seller keeps their own records, and the buyer reports no month before that of the sale.
+  The seller keeps their own records.
+- A buyer takes no vouchers before their first summary, which may be for any month from the sale on.
 - A sale or a closure is final. It may be dated in the past, but not before the shop was registered
   or bought. No two open shops share a SIRET.
 - A serial number has up to 64 capital letters, digits and hyphens. Its first move registers it.
@@ -78,10 +72,23 @@
 - A move with no date holds from now on. If the server's clock has been set back to before the
   terminal's last move, it gets 409 `clock_behind` until the clock has caught up.
 
-### Payments and accounts
+### Payments
 - A payment's time is the terminal's, and is trusted. It may be any time ago, or five minutes ahead.
 - A basket is classified once, under the rules in force when the payment arrives.
 - Sending a terminal's reference again gets the first decision, whatever the basket, or 409 if the
   time or the amount differs.
 - A processor may send and list any terminal's payments.
-- An administrator can't change another administrator's role, or their own.
+
+### Accounts
+- The roles are `owner`, `processor`, `admin` and `chief`, and each can do all that those before it
+  can. A new role applies at once, to the tokens that the member already has.
+- Only `ADMIN_NAME` adds a chief, and only under a name that's new. Administrators in data from
+  before there were chiefs stay `admin`, even the one that it added.
+- Only a chief gives the role `admin` or takes it away, and others get 403. Asking for the role
+  `chief` gets 400. Nobody changes their own role.
+- A member changes their own password by giving the old one. They get a new token, and all their
+  earlier ones stop working. A wrong old password gets 403, and changes nothing.
+- An administrator may set the password of a member with a lower role, whose tokens then stop
+  working. An equal or higher role gets 403, and an unknown name 404.
+- A new password meets the same rules as on joining, or gets 400 `bad_password`. It has at least 8
+  characters and at most 4,096 bytes, and is neither a common one nor the member's name.
