@@ -2,7 +2,7 @@ import json
 import tasks
 import server/scenarios { Reply, day, move_clock }
 import ./sales { Line }
-import ./scenes { grant_full, pay, place, report, with_network }
+import ./scenes { grant_full, pay, place, report, set_clock, with_network }
 
 with scenarios
 
@@ -28,6 +28,40 @@ test "a terminal that leaves an accepted shop doesn't take its approval along" {
 
     expect pay(bank, "T1", "p3", "2027-02-01T00:00:00Z").text_at("decision.verdict") == "no_shop"
     expect pay(bank, "T2", "p1", half_past).text_at("decision.verdict") == "no_shop"
+  })
+}
+
+test "a moved terminal can use its old shop's approval for seven days, and no longer" {
+  with_network(network => {
+    grant_full(network.ann, network.anns)
+    _ = place(network.admin, "T1", network.anns)
+    set_clock("2027-03-02T12:00:00Z")
+    _ = place(network.admin, "T1", network.bos)
+
+    (exactly, just_over) = ("2027-03-02T10:00:00Z", "2027-03-02T09:59:59Z")
+    set_clock("2027-03-09T10:00:00Z")
+    in_time = pay(network.bank, "T1", "p1", exactly)
+    expect in_time.status() == 201 and in_time.text_at("decision.verdict") == "approved"
+    expect in_time.text_at("decision.shop") == network.anns
+    late = pay(network.bank, "T1", "p2", just_over)
+    expect late.status() == 409 and late.text_at("error") == "too_late"
+    expect references(network.bank.get("/terminals/T1/payments")) == ["p1"]
+    expect references(network.ann.get("/shops/{network.anns}/terminals/T1/payments")) == ["p1"]
+
+    // What's recorded is answered at any age, and an administrator can record the rest.
+    set_clock("2027-09-01T10:00:00Z")
+    (admin, bank) = (scenes.log_in("root"), scenes.log_in("bank"))
+    again = pay(bank, "T1", "p1", exactly)
+    expect again.status() == 200 and again.body == in_time.body
+    other = pay(bank, "T1", "p1", exactly, cents: 1)
+    expect other.status() == 409 and other.text_at("error") == "reference_taken"
+    expect pay(bank, "T1", "p2", just_over).text_at("error") == "too_late"
+
+    by_admin = pay(admin, "T1", "p2", just_over)
+    expect by_admin.status() == 201 and by_admin.text_at("decision.verdict") == "approved"
+    expect by_admin.text_at("decision.shop") == network.anns
+    retry = pay(bank, "T1", "p2", just_over)
+    expect retry.status() == 200 and retry.body == by_admin.body
   })
 }
 

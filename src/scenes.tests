@@ -1,11 +1,17 @@
 // Steps that the tests of the whole server share. It runs on a simulated network, disk and clock,
 // which starts on 2027-03-01 just after 09:00 UTC.
 import json
+import time
 import server/scenarios { Reply, TestClient, anonymous, as_user }
 import ./main
 
 pub fn with_server(scene: fn()) {
   scenarios.run(main.main, settings: ["ADMIN_NAME=root", "ADMIN_PASSWORD=root password"], scene)
+}
+
+pub fn set_clock(to: Str) {
+  moment = time.parse(to) else panic("that's a time")
+  scenarios.move_clock(moment - Moment.from_ms(scenarios.checkpoint().at))
 }
 
 pub fn sign_up(name: Str) -> TestClient { enter("/join", name) }
