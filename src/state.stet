@@ -152,6 +152,18 @@ pub State is saved_state.Stored {
     no_new_payment = payments.all_changes(before.payments, (_, _, _) => false)
     tx.guard_rule("only processors send payments", tx.role >= Role.processor.rank or no_new_payment)
 
+    // An older date could reach back to a shop that the terminal left long ago.
+    only_recent = payments.all_changes(before.payments, (_, _, row) => {
+      row is some(checked) and tx.now <= checked.payment.at + 168h
+    })
+
+    kept_only_recent = tx.keeps_rule(
+      "only administrators record a payment that's over seven days old",
+      is_admin or only_recent,
+    )
+
+    proved require kept_only_recent
+
     payments_are_fixed = payments.all_old_rows(before.payments, _ => false)
     kept_payments_are_fixed =
       tx.keeps_rule("a payment is never rewritten or removed", payments_are_fixed)

@@ -66,8 +66,8 @@ fn may_edit_shop(make_edit: fn(edit Shop)) -> Bool {
   is_allowed(:admin, state => state.shops.put("accepted", shop))
 }
 
-fn sample_payment(cents: Amount) -> CheckedPayment {
-  payment = Payment { at: Moment.epoch(), cents, eligible_cents: 0 }
+fn sample_payment(cents: Amount, age: Duration = 0s) -> CheckedPayment {
+  payment = Payment { at: edited_at - age, cents, eligible_cents: 0 }
   CheckedPayment { payment, decision: Decision { verdict: :no_shop, shop: none } }
 }
 
@@ -111,6 +111,12 @@ test "only administrators move terminals" {
 test "only processors send payments" {
   expect is_allowed(:processor, state => state.payments.put(("T1", "p2"), sample_payment(100)))
   expect not is_allowed(:owner, state => state.payments.put(("T1", "p2"), sample_payment(100)))
+}
+
+test "only administrators record a payment that's over seven days old" {
+  (in_time, late) = (sample_payment(100, 168h), sample_payment(100, 168h + 1us))
+  expect is_allowed(:processor, state => state.payments.put(("T1", "p2"), in_time))
+  expect needs_admin(state => state.payments.put(("T1", "p2"), late))
 }
 
 test "a payment is never rewritten or removed" {

@@ -16,6 +16,7 @@ const trades: List<Text> = ["bakery", "grocer", "restaurant"]
 // Each step takes an hour. `times` has the middle of each, when its own request is long over.
 type Run {
   admin: TestClient,
+  bank: TestClient,
   rng: random.Rng,
   model: Model,
   ids: List<Text>,
@@ -30,6 +31,7 @@ test "over years, the server agrees with a plain model" (seed: u64) {
     bakery = Shop { trade: "bakery", opened: 0, first_month: -12 }
     var run = Run {
       admin: network.admin,
+      bank: network.bank,
       rng: random.new(seed),
       model: Model { shops: [bakery, bakery] },
       ids: [network.anns, network.bos],
@@ -76,6 +78,7 @@ fn Run.pass_time(edit self) {
   if is_new_month {
     @model.month += 1
     @admin = scenes.log_in("root")
+    @bank = scenes.log_in("bank")
   }
 
   @model.step += 1
@@ -246,7 +249,16 @@ fn Run.pay(edit self) {
 
   basket = lines_of(Sold { bread: 99, buns: 1, wine: 1 })
   body = json.object().put("at", @times[payment.step]).put("cents", 100).put("lines", basket)
-  reply = @admin.put("/terminals/T{payment.terminal}/payments/{@answered.size}", body.finish())
+  (path, sent) = ("/terminals/T{payment.terminal}/payments/{@answered.size}", body.finish())
+
+  // What's too late for the processor is left to an administrator.
+  is_late = @times[@model.step] - @times[payment.step] > 168h
+  var reply = @bank.put(path, sent)
+  if not succeeded(reply, if is_late { "too_late" } else { none }) {
+    reply = @admin.put(path, sent)
+  }
+
+  expect reply.status() == 201
   expect reply.json_at("decision") == @decision(payment)
   @answered.push((payment, @decision(payment)))
 }
