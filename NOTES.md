@@ -1,9 +1,6 @@
 # Notes
 
 ## Open questions
-- **How far should a terminal's clock be trusted?** Here a payment may be dated any time ago. So a
-  terminal that has been moved or sold, and whose clock is set back, is approved on its old shop's
-  standing, even a year later. The alternative is a limit on how late a payment may arrive.
 - **Should a month with no sales end a probation?** Here it does if it's the first after a change of
   trade, as when a shop is shut for a refit. The alternative is to wait for a month with sales.
 - **How is a chief locked out?** Here they can't be, since no route changes a chief's role or sets
@@ -17,7 +14,8 @@
 4. Moving a terminal, or selling a shop, never carries the old shop's approval along.
 5. A payment is judged by the shop that had the terminal when it was made, and by what that shop
    could accept then.
-6. A payment is recorded once, and the answer that it was given is never rewritten.
+6. A payment is recorded once, and the answer that it was given is never rewritten. A processor can't
+   record one that's over seven days old.
 7. Only administrators set the rules, and an owner sees and reports only their own shops' sales.
 8. What a shop could accept in the past stays as it was, unless it turns out to have closed by then.
 9. Nobody can change the role or the password of another member whose role is as high as their own.
@@ -73,10 +71,12 @@
   terminal's last move, it gets 409 `clock_behind` until the clock has caught up.
 
 ### Payments
-- A payment's time is the terminal's, and is trusted. It may be any time ago, or five minutes ahead.
+- A payment's time is the terminal's. It may be five minutes ahead of the server's clock, or 168 hours
+  behind. A processor's older one gets 409 `too_late`, and isn't saved. An administrator may record
+  one of any age, and it's judged like any other.
 - A basket is classified once, under the rules in force when the payment arrives.
-- Sending a terminal's reference again gets the first decision, whatever the basket, or 409 if the
-  time or the amount differs.
+- Sending a terminal's reference again gets the first decision, however old it is and whatever the
+  basket, or 409 if the time or the amount differs.
 - A processor may send and list any terminal's payments.
 
 ### Accounts

@@ -73,6 +73,10 @@ A payment gets 201 even if it's declined. Its `decision.verdict` is `approved`, 
 `shop_not_accepted` or `over_eligible_amount`. If a move, a sale or a closure that's reported later
 changes that decision, `revised` has the new one.
 
+A processor has seven days (168 hours) to send a payment, and then gets 409 `too_late`. The
+terminal's clock is trusted within those days. So for a week after a move or a sale, a payment that's
+dated before it is still judged by the old shop. An administrator may record a payment of any age.
+
 ## What's proved
 
 The proofs are about calls that return, and take the store's word for what it saves.
@@ -118,6 +122,7 @@ These are proved of every route that writes:
 - No shop is removed or given another owner, and a closed one never changes.
 - A payment is saved with the decision for its own terminal, time and amounts, and is never
   rewritten or removed.
+- Only an administrator records a payment that's over seven days old by the server's clock.
 
 That a route saves the values that its request has, replies with what it saved, and accepts a valid
 request, is only tested.

@@ -2,6 +2,7 @@
 import error
 import json { Json }
 import server/http { SignedIn }
+import server/saved_state { Tx }
 import server/store
 import server/verbs
 import ./paging { Wanted }
@@ -22,6 +23,9 @@ pub type Admin = http.Staff<Text>
 pub type Processor = verbs.HasRole<Text, 1>
 
 pub fn is_admin(caller: SignedIn<Text>) -> Bool { caller.role >= Role.admin.rank }
+
+// An administrator may record a payment of any age, as after a long breakdown.
+pub fn may_record_late(tx: Tx) -> Bool { tx.role >= Role.admin.rank }
 
 // Someone else's shop gets 404, as if it didn't exist.
 pub fn shop(state: State, caller: SignedIn<Text>, id: Str) -> Shop {

@@ -22,6 +22,9 @@ pub fn add_routes(edit router: http.Router<Text>) {
 // How far a terminal's clock may run ahead of the server's.
 const max_clock_skew = 5m
 
+// How long a processor has to send a payment.
+const max_delay = 24h * 7
+
 // `decision` is the answer that was given. `revised` is what it would be now, if that's different.
 data PaymentView { reference: Text, at: Moment, cents: Int, decision: Decision, revised: Decision? }
 PaymentView is Json { writes_null = true }
@@ -58,6 +61,10 @@ fn check(
 
     if new.at > tx.now + max_clock_skew {
       fail error.with_field(error.bad_request("can't be in the future"), "at")
+    }
+
+    if new.at < tx.now - max_delay and not access.may_record_late(tx) {
+      fail error.conflict("the payment is over seven days old", code: "too_late")
     }
 
     eligible_cents = sales.mix_of(new.lines, state.categories).eligible_cents

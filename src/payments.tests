@@ -1,6 +1,7 @@
 import json
 import tasks
-import server/scenarios { Reply, day, move_clock }
+import time
+import server/scenarios { Reply, TestClient, day, move_clock }
 import ./sales { Line }
 import ./scenes { grant_full, pay, place, report, set_clock, with_network }
 
@@ -26,9 +27,17 @@ test "a terminal that leaves an accepted shop doesn't take its approval along" {
     expect before.text_at("decision.shop") == network.anns
     expect before.text_at("decision.verdict") == "approved"
 
-    expect pay(bank, "T1", "p3", "2027-02-01T00:00:00Z").text_at("decision.verdict") == "no_shop"
+    expect pay(admin, "T1", "p3", "2027-02-01T00:00:00Z").text_at("decision.verdict") == "no_shop"
     expect pay(bank, "T2", "p1", half_past).text_at("decision.verdict") == "no_shop"
   })
+}
+
+// Returns the exact time of the next few writes. The store's clock stands still through a small
+// step back, and a move shows where it stopped.
+fn stop_clock(admin: TestClient) -> Moment {
+  moved = admin.post("/terminals/SPARE/moves", `{"shop":null}`)
+  move_clock(-30s)
+  time.parse(moved.text_at("moves.0.at")) else panic("that's a time")
 }
 
 test "a moved terminal can use its old shop's approval for seven days, and no longer" {
@@ -38,8 +47,9 @@ test "a moved terminal can use its old shop's approval for seven days, and no lo
     set_clock("2027-03-02T12:00:00Z")
     _ = place(network.admin, "T1", network.bos)
 
-    (exactly, just_over) = ("2027-03-02T10:00:00Z", "2027-03-02T09:59:59Z")
     set_clock("2027-03-09T10:00:00Z")
+    limit = stop_clock(network.admin) - 168h
+    (exactly, just_over) = (time.format(limit), time.format(limit - each(1s, 1ms)))
     in_time = pay(network.bank, "T1", "p1", exactly)
     expect in_time.status() == 201 and in_time.text_at("decision.verdict") == "approved"
     expect in_time.text_at("decision.shop") == network.anns
@@ -72,14 +82,14 @@ test "a payment is judged by what the shop could accept when it was made" {
     grant_full(network.ann, network.anns)
     move_clock(day * 100)
 
-    bank = scenes.log_in("bank")
+    admin = scenes.log_in("root")
     for i, (at, verdict) in [
       (ten_past, "shop_not_accepted"),
       (half_past, "approved"),
       ("2027-04-30T21:59:59Z", "approved"),
       ("2027-04-30T22:00:00Z", "shop_not_accepted"),  // It has lapsed.
     ] {
-      expect pay(bank, "T1", "p{i}", at).text_at("decision.verdict") == verdict
+      expect pay(admin, "T1", "p{i}", at).text_at("decision.verdict") == verdict
     }
   })
 }
@@ -208,11 +218,12 @@ test "the earliest and latest times are handled" {
   with_network(network => {
     (bank, first, last) = (network.bank, "0000-01-01T00:00:00Z", "9999-12-31T23:59:59Z")
     _ = place(network.admin, "T1", network.anns, first)
-    expect pay(bank, "T1", "p1", first).text_at("decision.verdict") == "shop_not_accepted"
+    expect pay(bank, "T1", "p1", first).text_at("error") == "too_late"
+    expect pay(network.admin, "T1", "p1", first).text_at("decision.verdict") == "shop_not_accepted"
     expect pay(bank, "T1", "p2", last).status() == 400
 
     // In UTC this is before the year 0, and so an hour before the terminal came.
-    expect pay(bank, "T1", "p3", "0000-01-01T00:00:00+01:00").text_at("decision.verdict")
+    expect pay(network.admin, "T1", "p3", "0000-01-01T00:00:00+01:00").text_at("decision.verdict")
       == "no_shop"
 
     expect references(bank.get("/terminals/T1/payments?since={first}&until={last}")) == ["p1"]
