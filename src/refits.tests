@@ -1,0 +1,67 @@
+// A shop that has no sales after its change of trade, as when it's shut for a refit.
+import time { YearMonth }
+import server/scenarios { Reply }
+import ./scenes { Network, log_in, report, set_clock, with_network }
+import ./calendar
+
+with scenarios
+
+fn become_restaurant(network: Network) {
+  set_clock("2027-03-02T12:00:00Z")
+  expect network.admin.put("/shops/{network.anns}/trade", `{"trade":"restaurant"}`).status() == 200
+}
+
+fn with_full_bakery_turned_restaurant(scene: fn(Str)) {
+  with_network(network => {
+    scenes.grant_full(network.ann, network.anns)
+    _ = report(network.ann, network.anns, "2027-02")
+    become_restaurant(network)
+    scene(network.anns)
+  })
+}
+
+// Reports a month on the first day of the next. Month 0 is March 2027.
+fn report_on_time(shop: Str, n: Int, bread: Int, wine: Int = 0) -> Reply {
+  month = calendar.shift(YearMonth { year: 2027, month: 3 }, n)
+  set_clock("{calendar.shift(month, 1)}-01T12:00:00Z")
+  ann = log_in("ann")
+  if bread + wine > 0 { return report(ann, shop, "{month}", bread, wine) }
+  ann.put("/shops/{shop}/summaries/{month}", `{"lines":[]}`)
+}
+
+test "a refit leaves a shop on probation, and serves none of it" {
+  with_full_bakery_turned_restaurant(shop => {
+    shut = report_on_time(shop, 0, bread: 0)
+    expect shut.text_at("standing") == "probation" and shut.text_at("accepts") == "eligible_items"
+    for n, standing in ["probation", "probation", "full"] {
+      expect report_on_time(shop, n + 1, bread: 100).text_at("standing") == standing
+    }
+  })
+}
+
+test "the twelfth month with no sales ends a refit" {
+  with_full_bakery_turned_restaurant(shop => {
+    for n in 0..11 {
+      expect report_on_time(shop, n, bread: 0).text_at("standing") == "probation"
+    }
+
+    expect report_on_time(shop, 11, bread: 0).text_at("standing") == "ended"
+  })
+}
+
+test "a shop that reopens below the minimum is ended" {
+  with_full_bakery_turned_restaurant(shop => {
+    _ = report_on_time(shop, 0, bread: 0)
+    expect report_on_time(shop, 1, bread: 40, wine: 60).text_at("standing") == "ended"
+  })
+}
+
+// The second of these is the earliest month that it may report, and so the one it's judged from.
+test "a new shop whose only month is corrected to no sales is ended" {
+  with_network(network => {
+    (shop, month) = (network.anns, each("2027-02", "2026-03"))
+    expect report(network.ann, shop, month).text_at("standing") == "probation"
+    corrected = network.admin.put("/shops/{shop}/summaries/{month}", `{"lines":[]}`)
+    expect corrected.text_at("standing") == "ended"
+  })
+}
