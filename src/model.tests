@@ -16,6 +16,7 @@ pub data Shop {
   reports: Map<Int, Sold> = Map(),
   standing: Text = "pending",
   probation_from: Int = 0,
+  is_trying_new_trade: Bool = false,  // A change of trade put it on the probation that it's on.
   history: List<Status> = [],
   closed: Int? = none,
   buyer: Int? = none,
@@ -71,7 +72,11 @@ pub fn Model.review(edit self, index: Int) {
     month >= shop.probation_from and shop.reports.get(month) != Sold { bread: 0, buns: 0, wine: 0 }
   })
 
-  standing: Text = if year.is_empty() {
+  is_refit = shop.is_trying_new_trade
+    and served == 0
+    and shop.reports.keys().count(month => month >= shop.first_month) < 12
+
+  standing: Text = if year.is_empty() or is_refit {
     shop.standing
   } else if not @has_share(shop, year, asked.minimum) {
     if is_established and is_excused {
@@ -88,6 +93,7 @@ pub fn Model.review(edit self, index: Int) {
     "probation"
   }
 
+  if standing != "probation" { shop.is_trying_new_trade = false }
   shop.decide(@step, standing)
   @shops[index] = shop
 }
@@ -99,6 +105,7 @@ pub fn Model.change_trade(edit self, index: Int, trade: Str) {
   shop.first_month = @month
   shop.probation_from = @month
   if shop.standing is "eligible_only" | "full" { shop.decide(@step, "probation") }
+  shop.is_trying_new_trade = shop.standing == "probation"
 }
 
 pub fn Shop.accepts(self, step: Int, month: Int) -> Text {

@@ -65,3 +65,61 @@ test "a new shop whose only month is corrected to no sales is ended" {
     expect corrected.text_at("standing") == "ended"
   })
 }
+
+// For each standing, the percentages of bread that earn it a bakery, in the months from November.
+const bakeries: List<(Text, List<Int>)> = [
+  ("pending", []),
+  ("refused", [10]),
+  ("probation", [100]),
+  ("eligible_only", [60, 60, 60]),
+  ("full", [100, 100, 100, 100]),
+  ("ended", [50, 0]),
+]
+
+test "a refit keeps an accepted shop on probation for eleven months, and wins no shop more" {
+  set_time_limit(120s)
+  ((before, shares), shut) = (each(bakeries), each(1, 11, 13))
+  with_network(network => {
+    (ann, shop) = (network.ann, network.anns)
+    months = YearMonth { year: 2026, month: 11 }.through(YearMonth { year: 2027, month: 2 })
+    for n, bread in shares {
+      _ = report(ann, shop, "{months[n]}", bread, wine: 100 - bread)
+    }
+
+    expect ann.get("/shops/{shop}").text_at("standing") == before
+    was_accepted = before is "probation" | "eligible_only" | "full"
+    become_restaurant(network)
+
+    // The bakery's last months are only reported now.
+    for month in months[shares.size..] { _ = report(ann, shop, "{month}") }
+
+    for n in 0..shut {
+      reply = report_on_time(shop, n, bread: 0)
+      if was_accepted and n < 11 {
+        expect reply.text_at("standing") == "probation"
+        expect reply.text_at("accepts") == "eligible_items"
+      } else {
+        expect reply.text_at("standing")
+          == if before is "pending" | "refused" { "refused" } else { "ended" }
+        expect reply.text_at("accepts") == "nothing"
+      }
+    }
+
+    for n, standing in ["probation", "probation", "full"] {
+      expect report_on_time(shop, shut + n, bread: 100).text_at("standing") == standing
+    }
+  })
+}
+
+test "after corrections, a refit is waited for only if the change of trade's probation still runs" {
+  with_full_bakery_turned_restaurant(shop => {
+    was_ended = each(false, true)
+    first = report_on_time(shop, 0, bread: 40, wine: if was_ended { 60 } else { 0 })
+    expect first.text_at("standing") == if was_ended { "ended" } else { "probation" }
+
+    admin = log_in("root")
+    expect report(admin, shop, "2027-03").text_at("standing") == "probation"
+    expect report(admin, shop, "2027-03", bread: 0).text_at("standing")
+      == if was_ended { "ended" } else { "probation" }
+  })
+}

@@ -123,7 +123,8 @@ fn Run.report(edit self, index: Int) {
   shop = @model.shops[index]
   next = (shop.latest_month() else shop.first_month - 1) + 1
   month = if @one_in(5) { next + 1 - @rng.below(15) } else { next }
-  sold = match @rng.below(12) {
+  is_refit = shop.is_trying_new_trade and @one_in(2)
+  sold = match if is_refit { 0 } else { @rng.below(12) } {
     0 => Sold { bread: 0, buns: 0, wine: 0 }
     1 => Sold { bread: 0, buns: 0, wine: 2_000 }
     2 => Sold { bread: 2_000, buns: 0, wine: 0 }
