@@ -1,8 +1,6 @@
 # Notes
 
 ## Open questions
-- **Should a month with no sales end a probation?** Here it does if it's the first after a change of
-  trade, as when a shop is shut for a refit. The alternative is to wait for a month with sales.
 - **How is a chief locked out?** Here they can't be, since no route changes a chief's role or sets
   their password. So one who leaves, or whose password a thief has changed, keeps every right. The
   alternative is for a new `ADMIN_NAME` to demote the earlier chiefs.
@@ -18,7 +16,8 @@
    record one that's over seven days old.
 7. Only administrators set the rules, and an owner sees and reports only their own shops' sales.
 8. What a shop could accept in the past stays as it was, unless it turns out to have closed by then.
-9. Nobody can change the role or the password of another member whose role is as high as their own.
+9. A change of trade and a refit never win a shop more than probation.
+10. Nobody can change the role or the password of another member whose role is as high as their own.
 
 ## Other rules
 ### Sales
@@ -54,6 +53,11 @@
 - If the server's clock is set back to before a shop's last change of standing, a new standing
   replaces that one, and takes effect only when the clock has caught up.
 - A change of trade puts an accepted shop back on probation. Sales before that month no longer count.
+- That shop stays on probation while it reports no sales, as in a refit, and the twelfth such month
+  ends it. The month of the change is the first, and none of them counts toward its probation.
+  Another change of trade starts the twelve again.
+- A refit is recognized by the change of trade in the shop's history. So it's forgotten if a clock
+  that was set back has a summary of the new trade replace that entry.
 
 ### Sales of shops, and terminals
 - Only administrators register shops and move terminals.

@@ -10,11 +10,17 @@ A shop is judged on the share of eligible food in its last twelve months of sale
 |-|-|-|
 | `pending` | Nothing | It hasn't reported yet |
 | `refused` | Nothing | It has never reached its trade's minimum share |
-| `probation` | Eligible items | It has the minimum, but not yet for enough months |
+| `probation` | Eligible items | It has the minimum, but not yet for enough months, or has just changed its trade |
 | `eligible_only` | Eligible items | It's past probation, and lacks the full share |
 | `full` | Everything | It's past probation, and has the full share |
 | `ended` | Nothing | It was accepted, and fell below the minimum |
 | `closed` | Nothing | It was closed or sold |
+
+A change of trade puts an accepted shop on probation, where it stays while it's shut for a refit. The
+twelfth month with no sales ends it.
+
+One unusual month can't end a shop that's past probation. But sales can't show a high season that a
+shop has never had, so missing its first one can end it.
 
 ## Running it
 
@@ -89,9 +95,12 @@ The proofs are about calls that return, and take the store's word for what it sa
   the clock has been set back to before the shop's last change.
 - A review keeps an established shop established if its saved sales would reach the minimum with any
   one month left out, or replaced by the same month of the year before. That holds of every review,
-  whatever came before it. Apart from that, a review of some sales accepts just the shops that have
-  the minimum. It gives full acceptance only with the full share. That a review follows each summary
-  is only tested.
+  whatever came before it. Apart from that and a refit, a review of some sales accepts just the
+  shops that have the minimum. It gives full acceptance only with the full share. That a review
+  follows each summary is only tested.
+- A shop that a change of trade put on probation, and that has reported no sales since, stays on it
+  through eleven months, and gets no more than that. From the twelfth it needs the minimum. Telling
+  from its history that a change of trade began its probation is only tested.
 - A review establishes a shop exactly when it's on probation, has the minimum, and has had sales in
   enough of its saved months since probation began, however many years they span.
 - A terminal's moves give it at most one place at each moment, and recording a move changes only the
@@ -136,7 +145,7 @@ module and the shop's own call the function that sets a standing.
   sales, moves and payments, and compares its answers and refusals with a plain model's.
 - Shops with random seasons report one odd month to the server, and have to stay established through
   the two years of reviews that see it. The odd month is in their second or third year. In its first
-  year, a shop that misses its high season can be ended, as NOTES.md says.
+  year, a shop that misses its high season can be ended, as above.
 - Who may read what is tested by trying each route as each kind of caller. src/privacy.tests also
   changes a shop's sales or payments, and expects no reply to another owner to differ.
 - Lists, races, and recovery from crashes and disk faults are tested. test/run.stet sends the built

@@ -18,6 +18,13 @@ pub fn reassess(edit state: State, id: Str, now: Moment) -> Shop {
     result.standing().is_established() == has_passed_probation(old state, id)
   }
 
+  claim if is_in_refit(old state, id) { result.standing() == (old state).shops.row(id)?.standing() }
+
+  // Nothing else keeps a shop on probation without the minimum.
+  claim if result.standing() is :probation(_) and lacks_minimum(old state, id) {
+    is_in_refit(old state, id)
+  }
+
   var shop = state.known_shop(id)
   latest = shop.latest_month else return shop
   policy = state.policies.of(shop.trade)
@@ -34,7 +41,7 @@ pub fn reassess(edit state: State, id: Str, now: Moment) -> Shop {
     0
   }
 
-  standing = review.next_standing(shop.standing(), year, served, policy)
+  standing = review.next_standing(shop.standing(), year, served, shop.is_trying_new_trade(), policy)
   shop.set_status(now, Status { standing, lapses_at: lapses_after(latest) })
   state.shops.put(id, shop)
   shop
@@ -48,7 +55,9 @@ spec fn is_earned(state: State, id: Str, standing: Standing) -> Bool {
   served = if shop.standing() is :probation(since) { books.months_with_sales(since) } else { 0 }
   policy = state.policies.of(shop.trade)
   any year: Year {
-    books.has_year(year) and standing == review.next_standing(shop.standing(), year, served, policy)
+    books.has_year(year)
+      and standing
+        == review.next_standing(shop.standing(), year, served, shop.is_trying_new_trade(), policy)
   }
 }
 
@@ -70,6 +79,27 @@ spec fn has_passed_probation(state: State, id: Str) -> Bool {
   shop.standing() is :probation(since)
     and books.has_share(policy.minimum_percent)
     and books.months_with_sales(since) >= policy.probation_months
+}
+
+// Whether a change of trade put the shop on probation, and it has since reported no sales, for
+// fewer than twelve months.
+spec fn is_in_refit(state: State, id: Str) -> Bool {
+  shop = state.shops.row(id) else return false
+  latest = shop.latest_month else return false
+  books = Books { state, id, first: shop.judged_from, latest }
+  shop.is_trying_new_trade()
+    and shop.standing() is :probation(since)
+    and books.months_with_sales(since) == 0
+    and since.months_until(latest) + 1 < 12
+}
+
+// Whether the shop's latest month counts, and the year up to it lacks its trade's minimum.
+spec fn lacks_minimum(state: State, id: Str) -> Bool {
+  shop = state.shops.row(id) else return false
+  latest = shop.latest_month else return false
+  books = Books { state, id, first: shop.judged_from, latest }
+  books.summary(11) is not none
+    and not books.has_share(state.policies.of(shop.trade).minimum_percent)
 }
 
 // The twelve months up to `latest`, with nothing from before `first`.

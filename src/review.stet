@@ -65,10 +65,25 @@ pub spec fn is_to_blame(year: [Month], at: Int, percent: Int) -> Bool {
       and has_share(all_but(year, at) + [usual], percent))
 }
 
+// After a change of trade, a shop may be shut for a refit. This many months with no sales end it.
+const refit_limit = 12
+
 // `served` is how many months of its probation the shop has behind it, which may span many years.
-pub fn next_standing(previous: Standing, year: Year, served: Int, policy: Policy) -> Standing {
+// `is_new_trade` says that a change of trade began that probation.
+pub fn next_standing(
+  previous: Standing,
+  year: Year,
+  served: Int,
+  is_new_trade: Bool,
+  policy: Policy,
+) -> Standing {
   spec has_minimum = has_share(mixes_of(year), policy.minimum_percent)
   spec has_full = has_share(mixes_of(year), policy.full_percent)
+  spec is_refit = is_new_trade
+    and served == 0
+    and previous is :probation(start)
+    and year.last() is some(last)
+    and start.months_until(last.month) < 11
 
   // One unusual month can't end an established shop's acceptance, however large or small it is.
   claim every at in 0..year.size {
@@ -77,11 +92,13 @@ pub fn next_standing(previous: Standing, year: Year, served: Int, policy: Policy
     }
   }
 
-  claim if year.is_empty() { result == previous }
+  claim if year.is_empty() or is_refit { result == previous }
   claim if not year.is_empty() {
-    // A shop with the minimum share is accepted, and one without it only if one month is to blame.
+    // A shop with the minimum share is accepted, and one without it only in a refit, or if one
+    // month is to blame.
     result.is_accepted()
       == (has_minimum
+        or is_refit
         or (previous.is_established()
           and any at in 0..year.size { is_to_blame(year, at, policy.minimum_percent) }))
   }
@@ -96,6 +113,11 @@ pub fn next_standing(previous: Standing, year: Year, served: Int, policy: Policy
   }
 
   latest = year.last() else return previous
+  if is_new_trade and served == 0 and previous is :probation(since) {
+    months_shut = since.months_until(latest.month) + 1
+    if months_shut < refit_limit { return previous }
+  }
+
   whole = share_of(year)
   if not whole.reaches(policy.minimum_percent) {
     if previous is :pending | :refused { return :refused }

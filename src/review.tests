@@ -19,7 +19,7 @@ fn standings(history: [Sold]) -> List<Standing> {
       0
     }
 
-    standing = next_standing(standing, year, served, sample_policy)
+    standing = next_standing(standing, year, served, is_new_trade: false, policy: sample_policy)
     all.push(standing)
   }
 
@@ -99,19 +99,20 @@ test "whatever a shop's seasons are, one odd month never ends its acceptance" (
 test "a second review of the same sales changes nothing" (
   previous: Standing,
   year: Year,
+  is_new_trade: Bool,
   policy: Policy,
 ) {
   var ordered = copy year
   for at in 0..ordered.size { ordered[at].month = nth_month(at) }
-  once = review_of(previous, ordered, policy)
-  expect review_of(once, ordered, policy) == once
+  once = review_of(previous, ordered, is_new_trade, policy)
+  expect review_of(once, ordered, is_new_trade and once == previous, policy) == once
 }
 
 // Reviews a shop that has reported just this year.
-fn review_of(previous: Standing, year: Year, policy: Policy) -> Standing {
+fn review_of(previous: Standing, year: Year, is_new_trade: Bool, policy: Policy) -> Standing {
   served = year.count(it => {
     previous is :probation(since) and it.month >= since and it.mix.total_cents > 0
   })
 
-  next_standing(previous, year, served, policy)
+  next_standing(previous, year, served, is_new_trade, policy)
 }

@@ -108,6 +108,16 @@ pub fn Shop.change_trade(edit self, trade: Trade, now: Moment) {
   }
 }
 
+// Whether the shop is on a probation that a change of trade began. A review begins one with a month
+// that has been reported. A change of trade begins one ahead of that, so its first lapse is
+// earlier.
+pub fn Shop.is_trying_new_trade(self) -> Bool {
+  :probation(since) = @standing() else return false
+  before = @statuses.entries.find_last_where(entry => entry.value.standing != :probation(since))
+  first = @statuses.entries[(before else -1) + 1].value
+  first.lapses_at < lapses_after(since)
+}
+
 // A month's summary keeps a standing alive for three more months, so one can be late or forgotten.
 pub fn lapses_after(month: YearMonth) -> Moment { calendar.start_of(calendar.shift(month, 4)) }
 
