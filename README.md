@@ -28,7 +28,7 @@ shop has never had, so missing its first one can end it.
     ADMIN_NAME=root ADMIN_PASSWORD='a long password' tmp/main
 
 It listens on `HOST`:`PORT` (127.0.0.1:8080) and keeps its data in the folder `DATA` (data). The two
-`ADMIN_` settings add the first administrator. In another shell, with GNU date:
+`ADMIN_` settings add a chief, if that name is new. In another shell, with GNU date:
 
     field() { sed -E "s/.*\"$1\":\"([^\"]*)\".*/\1/"; }
     call() { curl -s -X "$2" "127.0.0.1:8080$3" -H "Authorization: Bearer $1" --json "$4"; echo; }
@@ -48,14 +48,16 @@ It listens on `HOST`:`PORT` (127.0.0.1:8080) and keeps its data in the folder `D
 ## Routes
 
 Everyone joins as an `owner`. An `admin` can also do all that an owner or a `processor` can, for any
-shop. A `?` marks what may be left out.
+shop. A `chief` can do all that an `admin` can, and alone gives that role or takes it away. Only
+`ADMIN_NAME` adds a chief. In data from before there were chiefs, the administrators stay `admin`, so
+start the server once with a new `ADMIN_NAME`. A `?` marks what may be left out.
 
 | Route | Who | Body or query |
 |-|-|-|
 | `POST /join`, `POST /login` | Anyone | `name`, `password`. The reply has a bearer `token` |
 | `POST /logout` | Signed in | |
 | `GET /healthz` | Anyone | |
-| `PUT /members/:name/role` | Admin | `role`: `owner`, `processor` or `admin` |
+| `PUT /members/:name/role` | Admin, for a lower role | `role`: `owner`, `processor` or, from a chief, `admin` |
 | `GET /categories`¹, `GET /trades` | Signed in | |
 | `PUT`, `DELETE /categories/:name` | Admin | `class`: `eligible` or `ineligible` |
 | `PUT /trades/:trade` | Admin | `minimum_percent`, `full_percent`, `probation_months` |
@@ -138,7 +140,9 @@ request, is only tested.
 
 ## What's only checked or tested
 
-Which role may change each table is checked on every write. The compiler lets only the review's
+Which role may change each table is checked on every write, and so is that nobody gives a role as
+high as their own. The accounts library checks on every edit of another member that their role is
+lower than the caller's, and the compiler forbids its opt-out. The compiler lets only the review's
 module and the shop's own call the function that sets a standing.
 
 - src/years.tests takes the server through years of random summaries, corrections, rule changes,

@@ -9,5 +9,7 @@ limits src/main.stet
   // A standing comes only from a review or a change of trade, so that their claims cover it.
   only src/assessment, src/shop may use src/shop.Shop.set_status
   only src/shop, src/terminals may use src/timeline.Timeline.set
+  // Without this opt-out, the library lets nobody edit an account whose role is as high as theirs.
+  nobody may use members.allowed_by_app
   // Some of the rules in src/state.stet are only proved, so no change may opt out.
   nobody may use saved_state.Tx.skip_proof

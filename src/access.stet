@@ -18,6 +18,9 @@ pub table Role | rank: Int {
 
 pub Role is Json
 
+// A chief is whoever ADMIN_NAME added. It isn't a `Role`, so that no request can ask for it.
+pub const chief_rank = 3
+
 // A route that takes one of these is only for that role and those above it.
 pub type Admin = http.Staff<Text>
 pub type Processor = verbs.HasRole<Text, 1>
@@ -26,6 +29,11 @@ pub fn is_admin(caller: SignedIn<Text>) -> Bool { caller.role >= Role.admin.rank
 
 // An administrator may record a payment of any age, as after a long breakdown.
 pub fn may_record_late(tx: Tx) -> Bool { tx.role >= Role.admin.rank }
+
+// Only a chief makes an administrator. Whose role may be changed is left to `members.as_staff`.
+pub fn check_may_give(tx: Tx, role: Role) {
+  if role.rank >= tx.role { fail error.forbidden("only a chief can give that role") }
+}
 
 // Someone else's shop gets 404, as if it didn't exist.
 pub fn shop(state: State, caller: SignedIn<Text>, id: Str) -> Shop {

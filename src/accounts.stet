@@ -36,6 +36,7 @@ data NewRole is Json { role: Role }
 fn set_role(admin: Admin, request: Request, name: Str, new: NewRole) -> Response {
   database.write(request, admin, (_, tx) => {
     member = error.found(tx.members.by_name(name))
+    access.check_may_give(tx, new.role)
     members.set_role(edit tx, member.id, new.role.rank, members.as_staff(admin), database)
     http.empty(204)
   })

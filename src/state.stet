@@ -93,6 +93,9 @@ pub State is saved_state.Stored {
     State { categories, policies, shops, summaries, terminals, payments } = after
     is_admin = tx.role >= Role.admin.rank
 
+    only_lower_roles = tx.members.new_roles().all(given => given.role < tx.role)
+    tx.guard_rule("nobody gives a role as high as their own", only_lower_roles)
+
     same_rules =
       categories.all_changes(before.categories, (_, _, _) => false) and policies == before.policies
     tx.guard_rule("only administrators set the rules", is_admin or same_rules)

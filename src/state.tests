@@ -1,5 +1,6 @@
 // These tests break each rule in `State.rules` on purpose. The routes never do, so nothing else
 // would notice if a rule were weakened or removed.
+import server/members
 import ./payment { Amount }
 import ./shop { Closure, Status, lapses_after }
 import ./timeline { Timeline }
@@ -69,6 +70,21 @@ fn may_edit_shop(make_edit: fn(edit Shop)) -> Bool {
 fn sample_payment(cents: Amount, age: Duration = 0s) -> CheckedPayment {
   payment = Payment { at: edited_at - age, cents, eligible_cents: 0 }
   CheckedPayment { payment, decision: Decision { verdict: :no_shop, shop: none } }
+}
+
+// Returns whether the rules let someone of one rank give a member the other.
+fn may_give(own: Int, given: Int) -> Bool {
+  var tx = saved_state.fake_tx("ann", edited_at, own)
+  bo = members.add_account(edit tx, "bo", members.no_password(), database)
+  members.set_role(edit tx, bo.id, given, members.allowed_by_app(), database)
+  saved_state.run_rules(State {}, State {}, edit tx)
+  tx.broken_rule is none
+}
+
+test "nobody gives a role as high as their own" {
+  (processor, admin, chief) = (Role.processor.rank, Role.admin.rank, access.chief_rank)
+  expect may_give(admin, processor) and not may_give(admin, admin)
+  expect may_give(chief, admin) and not may_give(chief, chief)
 }
 
 test "only administrators set the rules" {
