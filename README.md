@@ -56,6 +56,7 @@ start the server once with a new `ADMIN_NAME`. A `?` marks what may be left out.
 |-|-|-|
 | `POST /join`, `POST /login` | Anyone | `name`, `password`. The reply has a bearer `token` |
 | `POST /logout` | Signed in | |
+| `PUT /password` | Signed in | `old_password`, `new_password`. The reply has a new `token`, and the earlier ones stop working |
 | `GET /healthz` | Anyone | |
 | `PUT /members/:name/role` | Admin, for a lower role | `role`: `owner`, `processor` or, from a chief, `admin` |
 | `GET /categories`¹, `GET /trades` | Signed in | |

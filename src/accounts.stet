@@ -1,6 +1,8 @@
-// Signing up, logging in and logging out, and giving people their roles.
+// Signing up, logging in and logging out, and changing passwords and roles.
 import error
 import json { Json }
+import unicode
+import server/account
 import server/http { Anyone, NoLimit, Request, Response, SignedIn }
 import server/members
 import server/verbs { Verbs }
@@ -15,6 +17,7 @@ pub fn add_routes(edit router: http.Router<Text>) {
   router.with(members.slow, group => {
     group.write("POST /join", join)
     group.write("POST /login", log_in)
+    group.write("PUT /password", change_password)
   })
 }
 
@@ -29,6 +32,28 @@ fn log_in(_: Anyone<NoLimit>, request: Request) -> Response {
 
 fn log_out(caller: SignedIn<Text>, request: Request) -> Response {
   members.log_out(request, caller, database)
+}
+
+data PasswordChange is Json { old_password: account.Password, new_password: Text }
+
+fn change_password(caller: SignedIn<Text>, request: Request, change: PasswordChange) -> Response {
+  check_not_name(change.new_password, error.found(database.members().get(caller.id)).name)
+  new_password = account.Password.new(change.new_password)
+  members.new_password(
+    request,
+    caller,
+    change.old_password,
+    new_password,
+    database,
+    (_, changed) => { changed.to_response() },
+  )
+}
+
+// server/members applies its other rules to every new password, but this one only on joining.
+fn check_not_name(password: Str, name: Str) {
+  if unicode.name_key(password) == unicode.name_key(name) {
+    fail error.bad_request("the password can't be the member's name", code: "bad_password")
+  }
 }
 
 data NewRole is Json { role: Role }

@@ -74,3 +74,69 @@ test "ADMIN_NAME makes no chief of someone who's already a member" {
     expect role_of("bo") == "admin" and role_of("root") == "chief"
   })
 }
+
+fn change(client: TestClient, old_password: Str, new_password: Str) -> Reply {
+  body = json.object().put("old_password", old_password).put("new_password", new_password)
+  client.put("/password", body.finish())
+}
+
+fn is_signed_in(client: TestClient) -> Bool {
+  status = client.get("/shops").status()
+  expect status is 200 | 401
+  status == 200
+}
+
+test "a change of password needs the old one, and ends every earlier token" {
+  with_server(() => {
+    (ann, spare) = (sign_up("ann"), scenes.log_in("ann"))
+    expect change(scenarios.anonymous(), "ann password", "her new password").status() == 401
+    expect change(ann, "a wrong password", "her new password").status() == 403
+    expect is_signed_in(ann) and is_signed_in(spare)
+    expect try_log_in("ann", "her new password").status() == 401
+
+    changed = change(ann, "ann password", "her new password")
+    expect changed.status() == 200
+    if each(false, true) {
+      scenarios.power_loss()
+      scenarios.start([])
+    }
+
+    expect not is_signed_in(ann) and not is_signed_in(spare)
+    expect is_signed_in(scenarios.as_user("ann").with_login(changed))
+    expect try_log_in("ann", "her new password").status() == 200
+    expect try_log_in("ann", "ann password").status() == 401
+  })
+}
+
+test "a new password is refused just when it would be on joining" {
+  set_time_limit(120s)
+  (password, is_allowed) = each([
+    ("", false),
+    ("7 chars", false),
+    ("8 chars.", true),
+    ("iloveyou", false),
+    ("Élodie-Zoé", false),
+    (" éLODIE-ZOÉ ", false),
+    ("E\u{301}lodie-Zoe\u{301}", false),
+    ("Elodie-Zoe", true),
+    ("with a \u{0} in it", true),
+    ("xy".repeat(2_048), true),
+    ("xy".repeat(2_048) + "z", false),
+  ])
+
+  with_server(() => {
+    name = "Élodie-Zoé"
+    joining = json.object().put("name", name).put("password", password).finish()
+    way = each("join", "change")
+    reply = match way {
+      "join" => scenarios.anonymous().post("/join", joining)
+      else => change(sign_up(name), "{name} password", password)
+    }
+
+    if not is_allowed {
+      expect reply.status() == 400 and reply.text_at("error") == "bad_password"
+    }
+
+    expect (try_log_in(name, password).status() == 200) == is_allowed
+  })
+}

@@ -11,7 +11,11 @@ import ./scenes { log_in, new_bakery, pay, place, report, sign_up, with_network,
 with scenarios
 
 fn set_up_customer(name: Str) -> Customer {
-  (admin, owner, spare) = (log_in("root"), sign_up(name), log_in(name))
+  password = "{name} password"
+  change = json.object().put("old_password", password).put("new_password", password)
+  _ = sign_up(name).put("/password", change.finish())
+
+  (admin, owner, spare) = (log_in("root"), log_in(name), log_in(name))
   _ = admin.put("/categories/bread", `{"class":"eligible"}`)
   number = name.bytes.sum(b => Int(b))
   shop = new_bakery(admin, name, number)
