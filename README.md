@@ -59,6 +59,7 @@ start the server once with a new `ADMIN_NAME`. A `?` marks what may be left out.
 | `PUT /password` | Signed in | `old_password`, `new_password`. The reply has a new `token`, and the earlier ones stop working |
 | `GET /healthz` | Anyone | |
 | `PUT /members/:name/role` | Admin, for a lower role | `role`: `owner`, `processor` or, from a chief, `admin` |
+| `PUT /members/:name/password` | Admin, for a lower role | `password`. That member's tokens stop working |
 | `GET /categories`¹, `GET /trades` | Signed in | |
 | `PUT`, `DELETE /categories/:name` | Admin | `class`: `eligible` or `ineligible` |
 | `PUT /trades/:trade` | Admin | `minimum_percent`, `full_percent`, `probation_months` |
@@ -77,6 +78,9 @@ start the server once with a new `ADMIN_NAME`. A `?` marks what may be left out.
 | `GET /terminals/:serial/payments`¹ | Processor | `since?`, `until?`, `only_revised?` |
 
 ¹ Sent in pages. Pass `limit`, and the last page's `next` as `from`.
+
+Whoever sets a member's password can sign in as them, until they change it. So have them change it
+before they're given a higher role.
 
 A payment gets 201 even if it's declined. Its `decision.verdict` is `approved`, `no_shop`,
 `shop_not_accepted` or `over_eligible_amount`. If a move, a sale or a closure that's reported later
@@ -153,5 +157,7 @@ module and the shop's own call the function that sets a standing.
   year, a shop that misses its high season can be ended, as above.
 - Who may read what is tested by trying each route as each kind of caller. src/privacy.tests also
   changes a shop's sales or payments, and expects no reply to another owner to differ.
+- Each role tries to change the role and the password of each other role. That a new password ends
+  the earlier tokens, and meets the rules for joining, is tested.
 - Lists, races, and recovery from crashes and disk faults are tested. test/run.stet sends the built
   server its largest summaries and baskets, and 5,000 payments.

@@ -2,6 +2,7 @@
 import error
 import json { Json }
 import server/http { SignedIn }
+import server/members
 import server/saved_state { Tx }
 import server/store
 import server/verbs
@@ -33,6 +34,12 @@ pub fn may_record_late(tx: Tx) -> Bool { tx.role >= Role.admin.rank }
 // Only a chief makes an administrator. Whose role may be changed is left to `members.as_staff`.
 pub fn check_may_give(tx: Tx, role: Role) {
   if role.rank >= tx.role { fail error.forbidden("only a chief can give that role") }
+}
+
+pub fn check_outranks(admin: Admin, member: members.Member) {
+  if member.role >= admin.role {
+    fail error.forbidden("that member's role isn't lower than yours", code: "outranked")
+  }
 }
 
 // Someone else's shop gets 404, as if it didn't exist.

@@ -18,6 +18,7 @@ pub fn add_routes(edit router: http.Router<Text>) {
     group.write("POST /join", join)
     group.write("POST /login", log_in)
     group.write("PUT /password", change_password)
+    group.write("PUT /members/:name/password", set_password)
   })
 }
 
@@ -47,6 +48,21 @@ fn change_password(caller: SignedIn<Text>, request: Request, change: PasswordCha
     database,
     (_, changed) => { changed.to_response() },
   )
+}
+
+data NewPassword is Json { password: Text }
+
+fn set_password(admin: Admin, request: Request, name: Str, new: NewPassword) -> Response {
+  member = error.found(database.members().by_name(name))
+  access.check_outranks(admin, member)
+  check_not_name(new.password, member.name)
+  hash = members.hash_password(new.password, database)
+
+  // Either role may have changed during the hashing, so `as_staff` compares them again.
+  database.write(request, admin, (_, tx) => {
+    members.set_password(edit tx, member.id, hash, members.as_staff(admin), database)
+    http.empty(204)
+  })
 }
 
 // server/members applies its other rules to every new password, but this one only on joining.

@@ -1,3 +1,4 @@
+import tasks
 import server/scenarios { Reply, TestClient }
 import ./scenes { sign_up, with_server }
 
@@ -80,6 +81,10 @@ fn change(client: TestClient, old_password: Str, new_password: Str) -> Reply {
   client.put("/password", body.finish())
 }
 
+fn reset(client: TestClient, name: Str, password: Str) -> Reply {
+  client.put("/members/{name}/password", json.object().put("password", password).finish())
+}
+
 fn is_signed_in(client: TestClient) -> Bool {
   status = client.get("/shops").status()
   expect status is 200 | 401
@@ -108,6 +113,76 @@ test "a change of password needs the old one, and ends every earlier token" {
   })
 }
 
+test "an administrator lets an owner back in to their shops" {
+  with_server(() => {
+    (bo, bank, ann) = (new_member("bo", "admin"), new_member("bank", "processor"), sign_up("ann"))
+    _ = scenes.new_bakery(bo, "ann", 1)
+    shops = ann.get("/shops").body
+    expect reset(bank, "ann", "her new password").status() == 403
+    expect reset(bo, "zed", "her new password").status() == 404
+    expect reset(bo, "bo", "his new password").status() == 403
+    expect reset(bo, "root", "short").status() == 403
+
+    expect reset(bo, "ann", "her new password").status() == 204
+    expect not is_signed_in(ann) and is_signed_in(bo)
+    expect try_log_in("ann", "ann password").status() == 401
+    back = scenarios.as_user("ann").with_login(try_log_in("ann", "her new password"))
+    expect back.get("/shops").body == shops
+  })
+}
+
+test "a password is set only by an administrator who outranks its member" {
+  set_time_limit(120s)
+  (caller, target) = (each(0..4), each(0..4))
+  with_server(() => {
+    (ann, bo) = (new_member("ann", roles[caller]), new_member("bo", roles[target]))
+    is_allowed = caller >= 2 and target < caller
+    expect reset(ann, "bo", "his new password").status() == if is_allowed { 204 } else { 403 }
+    expect is_signed_in(bo) == not is_allowed
+    expect (try_log_in("bo", "his new password").status() == 200) == is_allowed
+    expect (try_log_in("bo", "bo password").status() == 200) == not is_allowed
+  })
+}
+
+test "a thief who changes a password while it's being reset is still locked out" {
+  set_time_limit(120s)
+  with_server(() => {
+    (root, thief) = (scenes.log_in("root"), sign_up("ann"))
+    replies = simulate(only: [], () => tasks.map_index(2, i => {
+      if i == 0 {
+        change(thief, "ann password", "the thief's own")
+      } else {
+        reset(root, "ann", "her new password")
+      }
+    }))
+
+    expect replies[1].status() == 204 and not is_signed_in(thief)
+    if replies[0].status() == 200 {
+      expect not is_signed_in(scenarios.as_user("ann").with_login(replies[0]))
+    }
+
+    expect try_log_in("ann", "the thief's own").status() == 401
+    expect try_log_in("ann", "her new password").status() == 200
+  })
+}
+
+test "a reset that's under way is refused once its sender no longer outranks the member" {
+  (name, role) = each(("ann", "admin"), ("bo", "owner"))
+  with_server(() => {
+    (root, bo, ann) = (scenes.log_in("root"), new_member("bo", "admin"), sign_up("ann"))
+    statuses = tasks.map_index(2, i => {
+      if i == 0 {
+        return reset(bo.with_slow_body(2s), "ann", "her new password").status()
+      }
+
+      scenarios.wait(1s)
+      give(root, name, role).status()
+    })
+
+    expect statuses == [403, 204] and is_signed_in(ann)
+  })
+}
+
 test "a new password is refused just when it would be on joining" {
   set_time_limit(120s)
   (password, is_allowed) = each([
@@ -127,10 +202,14 @@ test "a new password is refused just when it would be on joining" {
   with_server(() => {
     name = "Élodie-Zoé"
     joining = json.object().put("name", name).put("password", password).finish()
-    way = each("join", "change")
+    way = each("join", "change", "reset")
     reply = match way {
       "join" => scenarios.anonymous().post("/join", joining)
-      else => change(sign_up(name), "{name} password", password)
+      "change" => change(sign_up(name), "{name} password", password)
+      else => {
+        _ = sign_up(name)
+        reset(scenes.log_in("root"), name.percent_encode(), password)
+      }
     }
 
     if not is_allowed {
