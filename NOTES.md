@@ -1,9 +1,7 @@
 # Notes
 
 ## Open questions
-- **How is a chief locked out?** Here they can't be, since no route changes a chief's role or sets
-  their password. So one who leaves, or whose password a thief has changed, keeps every right. The
-  alternative is for a new `ADMIN_NAME` to demote the earlier chiefs.
+None.
 
 ## Rules that must always hold
 1. Sales that no rule classifies never count as eligible food.
@@ -18,6 +16,10 @@
 8. What a shop could accept in the past stays as it was, unless it turns out to have closed by then.
 9. A change of trade and a refit never win a shop more than probation.
 10. Nobody can change the role or the password of another member whose role is as high as their own.
+11. When a statement is issued, the shop's `payable_cents` so far, less its latest `debt_cents`, equal
+    exactly what it's owed for payments up to that month's end. No payment is lost or counted twice.
+12. An issued statement and its lines never change.
+13. Only administrators issue statements, and an owner sees only their own shops'.
 
 ## Other rules
 ### Sales
@@ -83,11 +85,32 @@
   basket, or 409 if the time or the amount differs.
 - A processor may send and list any terminal's payments.
 
+### Statements
+- A payment is owed if it was answered `approved`, and is still `approved` by all that's known now.
+  It's owed to the shop that, by all that's known now, had the terminal when it was made. So a
+  declined payment is never owed, and an approved one may turn out to be owed to nobody.
+- A statement may be issued for any month that's over in Paris, even one before the shop opened or
+  after it closed. Months may be skipped, but one before the shop's latest statement gets 409
+  `month_out_of_turn`.
+- A month that's already issued gets 200 and the same statement, even if the server's clock has been
+  set back to before that month's end.
+- A statement's period runs from the end of the month of the shop's previous statement to the end of
+  its own. The first covers all earlier time, so it has only `payment` lines.
+- An owed payment is a `payment` line if it's dated in the period. It's `late` if it's dated before,
+  and the shop's statements never credited it or have since taken it back. One that stands credited
+  and is no longer owed to the shop is `taken_back`, with negative cents.
+- A statement's balance is its lines, less the previous statement's debt. It's payable if it's
+  positive, and a debt if it's negative. A debt never passes to a buyer, or to the owner's other shops.
+- A line names no other shop. Lines are in order of time, serial number and reference, and texts are
+  compared byte by byte.
+
 ### Accounts
 - The roles are `owner`, `processor`, `admin` and `chief`, and each can do all that those before it
   can. A new role applies at once, to the tokens that the member already has.
 - Only `ADMIN_NAME` adds a chief, and only under a name that's new. Administrators in data from
   before there were chiefs stay `admin`, even the one that it added.
+- A chief can't be locked out. No route changes a chief's role or sets their password, and a new
+  `ADMIN_NAME` leaves the earlier chiefs as they are.
 - Only a chief gives the role `admin` or takes it away, and others get 403. Asking for the role
   `chief` gets 400. Nobody changes their own role.
 - A member changes their own password by giving the old one. They get a new token, and all their
