@@ -82,6 +82,9 @@ start the server once with a new `ADMIN_NAME`. A `?` marks what may be left out.
 Whoever sets a member's password can sign in as them, until they change it. So have them change it
 before they're given a higher role.
 
+A chief can't be locked out, so one who leaves, or whose password is stolen, keeps every right. Use
+that account only to appoint and remove administrators.
+
 A payment gets 201 even if it's declined. Its `decision.verdict` is `approved`, `no_shop`,
 `shop_not_accepted` or `over_eligible_amount`. If a move, a sale or a closure that's reported later
 changes that decision, `revised` has the new one.
