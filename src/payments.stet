@@ -142,13 +142,8 @@ fn list_for_shop(
   wanted: Wanted,
 ) -> Listing<ShopPaymentView> {
   database.read(request, state => {
-    shop = access.shop(state, caller, id)
-    (came, left) = error.found(state.terminals.get(serial)?.time_among(state.lineage(id)))
-
-    // These bounds only save reading the payments of the shops that had it before and after.
-    since = if shop.predecessor is none { came } else { max(came, shop.opened_at) }
-    until = [left, shop.closure?.at].filter_map(moment => moment).min()
-
+    _ = access.shop(state, caller, id)
+    (since, until) = error.found(state.time_with(id, serial))
     Listing(
       page_between<ShopPaymentView>(state, serial, since, until, wanted, (reference, checked) => {
         current = decide(state, serial, checked.payment)

@@ -92,13 +92,8 @@ fn list_at_shop(caller: SignedIn<Text>, request: Request, id: Str) -> Serials {
   now = Clock.now()
   database.read(request, state => {
     _ = access.shop(state, caller, id)
-    var serials = Set<Text>()
-    for shop_id in state.lineage(id) {
-      for row in state.terminals.all_with_key(it => it.shop, shop_id) {
-        if row.value().holder_at(state, now) == id { serials.add(row.key()) }
-      }
-    }
-
-    Serials { items: serials.keys().sorted() }
+    held = state.terminals_sent_to(id)
+      .filter(serial => state.terminals.get(serial)?.holder_at(state, now) == id)
+    Serials { items: held.keys().sorted() }
   })
 }
