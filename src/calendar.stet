@@ -16,6 +16,15 @@ pub fn shift(month: YearMonth, months: Int) -> YearMonth {
   month.plus_months(months) else panic("the clock is far from the years 0 and 9999")
 }
 
+// The first moment after a month that's over.
+pub fn end_of(month: YearMonth) -> Moment { start_of(shift(month, 1)) }
+
+pub fn check_over(month: YearMonth, now: Moment) {
+  if month >= month_at(now) {
+    fail error.conflict("that month isn't over yet", code: "month_not_over")
+  }
+}
+
 // When something happened, given a request's `at`. It may be reported late, but not early.
 pub fn past_or_now(at: Moment?, now: Moment) -> Moment {
   given = at else return now

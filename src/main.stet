@@ -15,6 +15,7 @@ import ./payments
 import ./rulebook
 import ./shops
 import ./state { database }
+import ./statements
 import ./summaries
 import ./terminals
 
@@ -25,6 +26,7 @@ fn add_routes(edit router: http.Router<Text>) {
   summaries.add_routes(edit router)
   terminals.add_routes(edit router)
   payments.add_routes(edit router)
+  statements.add_routes(edit router)
   router.health("/healthz", () => true)
 }
 

@@ -55,6 +55,7 @@ fn set_up_customer(name: Str) -> Customer {
       "/terminals/*",
       "/members/*",
       "POST /shops/:id/review",
+      "PUT /shops/:id/statements/:month",
     ],
     leavers: [(spare, spare.new_request("POST", "/logout", ""))],
   }

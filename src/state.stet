@@ -8,6 +8,7 @@ import ./calendar
 import ./payment { Decision, Payment }
 import ./sales { Categories, Lines }
 import ./shop { Shop, lapses_after }
+import ./statement { Line, Statement }
 import ./terminal { Terminal }
 import ./trades { Policies }
 
@@ -47,6 +48,12 @@ pub PaymentIndexes is store.Indexes<PaymentKey, CheckedPayment> {
   }
 }
 
+// A shop's id, and the month of its statement.
+pub type StatementKey = (Text, YearMonth)
+
+// The same, and then the line's position in that statement.
+pub type LineKey = (Text, YearMonth, Int)
+
 pub type State {
   pub categories: Categories = store.Table(),
   pub policies: Policies = Policies {},
@@ -55,6 +62,8 @@ pub type State {
   pub terminals: store.Table<Text, Terminal, store.InMemory, TerminalIndexes> = store.Table(),
   pub payments: store.Table<PaymentKey, CheckedPayment, store.OnDisk, PaymentIndexes> =
     store.Table(),
+  pub statements: store.Table<StatementKey, Statement, store.OnDisk> = store.Table(),
+  pub statement_lines: store.Table<LineKey, Line, store.OnDisk> = store.Table(),
 }
 
 pub State is store.Tables
@@ -110,7 +119,17 @@ pub State is saved_state.Stored {
   // This runs after every change, whichever route made it. If a rule is broken, nothing is saved.
   fn rules(before: State, after: State, edit tx: Tx) {
     // A new table won't compile until it's listed here.
-    State { categories, policies, shops, summaries, terminals, payments } = after
+    State {
+      categories,
+      policies,
+      shops,
+      summaries,
+      terminals,
+      payments,
+      statements,
+      statement_lines,
+    } = after
+
     is_admin = tx.role >= Role.admin.rank
 
     only_lower_roles = tx.members.new_roles().all(given => given.role < tx.role)
@@ -191,6 +210,19 @@ pub State is saved_state.Stored {
     kept_payments_are_fixed =
       tx.keeps_rule("a payment is never rewritten or removed", payments_are_fixed)
     proved require kept_payments_are_fixed
+
+    no_new_statement = statements.all_changes(before.statements, (_, _, _) => false)
+    tx.guard_rule("only administrators issue statements", is_admin or no_new_statement)
+
+    // A line is only written in the change that issues its statement.
+    statements_are_fixed = statements.all_old_rows(before.statements, _ => false)
+      and statement_lines.all_changes(before.statement_lines, ((id, month, _), was, _) => {
+        was is none and statements.has((id, month)) and not before.statements.has((id, month))
+      })
+
+    kept_statements_are_fixed =
+      tx.keeps_rule("an issued statement and its lines never change", statements_are_fixed)
+    proved require kept_statements_are_fixed
 
     // What follows is proved for every route, and never run.
     if not tx.skips_proof {

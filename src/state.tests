@@ -3,6 +3,7 @@
 import server/members
 import ./payment { Amount }
 import ./shop { Closure, Status, lapses_after }
+import ./statement { PaymentId }
 import ./timeline { Timeline }
 
 // Returns whether the rules let Ann make this edit, when she has this role.
@@ -37,6 +38,7 @@ fn sample_state() -> State {
   state.shops.put("accepted", accepted_shop())
   state.summaries.put(("ann's", january), Summary { lines: [] })
   state.payments.put(("T1", "p1"), sample_payment(100))
+  add_statement(edit state, "ann's")
   state
 }
 
@@ -224,4 +226,36 @@ test "a buyer gets a new shop, which starts at the sale" {
 
   successor = each("bo's", "nowhere")
   expect not may_edit_shop(shop => shop.closure = Closure { at: edited_at, successor })
+}
+
+fn sample_line(cents: Int) -> Line {
+  Line {
+    kind: :payment,
+    payment: PaymentId { at: edited_at, serial: "T1", reference: "p1" },
+    cents,
+  }
+}
+
+fn add_statement(edit state: State, id: Str) {
+  amounts = statement.amounts_of([sample_line(100)], 0)
+  issued = Statement { name: "Au Bon Pain", siret: "1", issued_at: edited_at, amounts }
+  state.statements.put((id, january), issued)
+  state.statement_lines.put((id, january, 0), sample_line(100))
+}
+
+test "only administrators issue statements" {
+  expect needs_admin(state => add_statement(edit state, "bo's"))
+}
+
+test "an issued statement and its lines never change" {
+  expect not is_allowed(:admin, state => state.statements.remove(("ann's", january)))
+  expect not is_allowed(:admin, state => {
+    _ = state.statements.update(("ann's", january), it => it.amounts.payable_cents = 1)
+  })
+
+  expect not is_allowed(:admin, state => state.statement_lines.remove(("ann's", january, 0)))
+
+  // These rewrite a line, add one, and plant one for a statement that isn't issued yet.
+  key = each(("ann's", january, 0), ("ann's", january, 1), ("bo's", january, 0))
+  expect not is_allowed(:admin, state => state.statement_lines.put(key, sample_line(200)))
 }

@@ -43,6 +43,9 @@ pub data Amounts {
   debt_cents: Int,
 }
 
+// It has the shop's name and SIRET as they were when it was issued.
+pub data Statement { name: Text, siret: Text, issued_at: Moment, amounts: Amounts }
+
 pub fn amounts_of(lines: [Line], earlier_debt: Int) -> Amounts {
   payments_cents = lines.sum(line => if line.kind == :payment { line.cents } else { 0 })
   adjustments_cents = lines.sum(line => if line.kind == :payment { 0 } else { line.cents })

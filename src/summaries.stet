@@ -53,10 +53,7 @@ fn submit(
 }
 
 fn check_new_month(shop: Shop, month: YearMonth, now: Moment) {
-  if month >= calendar.month_at(now) {
-    fail error.conflict("that month isn't over yet", code: "month_not_over")
-  }
-
+  calendar.check_over(month, now)
   if not shop.is_next_month(month) {
     fail error.conflict("that isn't the shop's next month to report", code: "month_out_of_turn")
   }

@@ -1,0 +1,50 @@
+// Issues a shop's statement. This gathers its payments, and statement.stet works out the rest.
+import error
+import time { YearMonth }
+import ./calendar
+import ./payment { decide }
+import ./state { State }
+import ./statement { Owed, PaymentId, Statement }
+
+// Saves the statement and its lines. The month mustn't have been issued already.
+pub fn issue(edit state: State, id: Str, month: YearMonth, now: Moment) -> Statement {
+  shop = error.found(state.shops.get(id))
+  calendar.check_over(month, now)
+  previous = state.statements.all().under(id).reversed().limit(1).to_list().first()
+  if previous is some(((_, latest), _)) and month < latest {
+    fail error.conflict("the shop has a later statement", code: "month_out_of_turn")
+  }
+
+  lines = statement.lines_for(
+    owed_to(state, id, calendar.end_of(month)),
+    state.statement_lines.all().under(id).values(),
+    previous.map((((_, latest), _)) => calendar.end_of(latest)),
+  )
+
+  amounts = statement.amounts_of(lines, previous?.1.amounts.debt_cents else 0)
+  issued = Statement { name: shop.name, siret: shop.siret, issued_at: now, amounts }
+  state.statements.insert((id, month), issued)
+  for position, line in lines { state.statement_lines.insert((id, month, position), line) }
+  issued
+}
+
+// What the shop is owed for the payments that were made before `end`, by all that's known now.
+fn owed_to(state: State, id: Str, end: Moment) -> Owed {
+  var owed = Owed()
+  for serial in state.terminals_sent_to(id) {
+    (since, until) = state.time_with(id, serial) else panic("it was sent to that shop")
+    rows = state.payments
+      .all_by(it => it.time)
+      .from((serial, since))
+      .before(some((serial, min(until else end, end))))
+    for row in rows {
+      (payment, answer) = (row.value().payment, row.value().decision)
+      current = decide(state, serial, payment)
+      if answer.verdict == :approved and current.verdict == :approved and current.shop == id {
+        owed[PaymentId { at: payment.at, serial, reference: row.key().1 }] = payment.cents
+      }
+    }
+  }
+
+  owed
+}
