@@ -11,6 +11,7 @@ import ./scenes { log_in, new_bakery, pay, place, report, sign_up, with_network,
 with scenarios
 
 fn set_up_customer(name: Str) -> Customer {
+  scenes.set_clock("2027-02-28T22:00:00Z")  // so that February's statement can have a payment
   password = "{name} password"
   change = json.object().put("old_password", password).put("new_password", password)
   _ = sign_up(name).put("/password", change.finish())
@@ -26,7 +27,15 @@ fn set_up_customer(name: Str) -> Customer {
   serial = "TERMINAL-{number}"
   _ = place(admin, serial, shop)
   bank = scenes.new_processor(admin, "bank{number}")
+  dinner = json.object()
+    .put("at", "2027-02-28T22:04:00Z")
+    .put("cents", 950)
+    .put("lines", [Line { category: "bread", cents: 950 }])
+  _ = bank.put("/terminals/{serial}/payments/{name}-dinner", dinner.finish())
+
+  scenes.set_clock("2027-03-01T09:00:00Z")
   _ = pay(bank, serial, "{name}-lunch", "2027-03-01T09:04:00Z")
+  expect admin.put("/shops/{shop}/statements/2027-02", "").int_at("payable_cents") == 950
 
   // These branches end up closed, which leaves their SIRET free for the tests to use.
   restaurant = json.object()
@@ -56,6 +65,7 @@ fn set_up_customer(name: Str) -> Customer {
       "/members/*",
       "POST /shops/:id/review",
       "PUT /shops/:id/statements/:month",
+      "GET /statements/:month",
     ],
     leavers: [(spare, spare.new_request("POST", "/logout", ""))],
   }

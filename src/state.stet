@@ -51,7 +51,13 @@ pub PaymentIndexes is store.Indexes<PaymentKey, CheckedPayment> {
 // A shop's id, and the month of its statement.
 pub type StatementKey = (Text, YearMonth)
 
-// The same, and then the line's position in that statement.
+pub data StatementIndexes { month: store.Index<YearMonth> }
+
+pub StatementIndexes is store.Indexes<StatementKey, Statement> {
+  fn add_keys(edit self, key: StatementKey, _statement: Statement) { @month.add(key.1) }
+}
+
+// A statement's key, and then the line's position in it.
 pub type LineKey = (Text, YearMonth, Int)
 
 pub type State {
@@ -62,7 +68,8 @@ pub type State {
   pub terminals: store.Table<Text, Terminal, store.InMemory, TerminalIndexes> = store.Table(),
   pub payments: store.Table<PaymentKey, CheckedPayment, store.OnDisk, PaymentIndexes> =
     store.Table(),
-  pub statements: store.Table<StatementKey, Statement, store.OnDisk> = store.Table(),
+  pub statements: store.Table<StatementKey, Statement, store.OnDisk, StatementIndexes> =
+    store.Table(),
   pub statement_lines: store.Table<LineKey, Line, store.OnDisk> = store.Table(),
 }
 

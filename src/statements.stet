@@ -1,14 +1,20 @@
 // The routes that issue statements and show them.
+import error
 import json { Json }
 import time { YearMonth }
-import server/http { Request, Response }
+import server/http { Request, Response, SignedIn }
 import server/verbs { Verbs }
 import ./access { Admin }
+import ./paging { Listing, Wanted }
 import ./settlement
-import ./state { database }
-import ./statement { Statement }
+import ./state { database, State }
+import ./statement { Kind, Statement }
 
 pub fn add_routes(edit router: http.Router<Text>) {
+  router.read("GET /shops/:id/statements", list_for_shop)
+  router.read("GET /shops/:id/statements/:month", show)
+  router.read("GET /shops/:id/statements/:month/lines", list_lines)
+  router.read("GET /statements/:month", list_for_month)
   router.with(http.Options { cpu: 60s }, group => {
     group.write("PUT /shops/:id/statements/:month", issue)
   })
@@ -47,5 +53,61 @@ fn issue(admin: Admin, request: Request, id: Str, month: YearMonth) -> Response 
     }
 
     http.json_of(201, view(id, month, settlement.issue(edit state, id, month, tx.now)))
+  })
+}
+
+fn list_for_shop(
+  caller: SignedIn<Text>,
+  request: Request,
+  id: Str,
+  wanted: Wanted,
+) -> Listing<StatementView> {
+  database.read(request, state => {
+    _ = access.shop(state, caller, id)
+    rows = state.statements.all().under(id).reversed()
+    Listing(rows.page(wanted.from, wanted.limit, ((_, month), issued) => view(id, month, issued)))
+  })
+}
+
+fn list_for_month(
+  _: Admin,
+  request: Request,
+  month: YearMonth,
+  wanted: Wanted,
+) -> Listing<StatementView> {
+  database.read(request, state => {
+    rows = state.statements.all_with_key(it => it.month, month)
+    Listing(rows.page(wanted.from, wanted.limit, ((id, _), issued) => view(id, month, issued)))
+  })
+}
+
+fn find(state: State, caller: SignedIn<Text>, id: Str, month: YearMonth) -> Statement {
+  _ = access.shop(state, caller, id)
+  error.found(state.statements.get((id, month)))
+}
+
+fn show(caller: SignedIn<Text>, request: Request, id: Str, month: YearMonth) -> StatementView {
+  view(id, month, database.read(request, state => find(state, caller, id, month)))
+}
+
+data LineView is Json { kind: Kind, serial: Text, reference: Text, at: Moment, cents: Int }
+
+fn list_lines(
+  caller: SignedIn<Text>,
+  request: Request,
+  id: Str,
+  month: YearMonth,
+  wanted: Wanted,
+) -> Listing<LineView> {
+  database.read(request, state => {
+    _ = find(state, caller, id, month)
+    rows = state.statement_lines.all().under((id, month))
+    Listing(rows.page(wanted.from, wanted.limit, (_, line) => LineView {
+      kind: line.kind,
+      serial: line.payment.serial,
+      reference: line.payment.reference,
+      at: line.payment.at,
+      cents: line.cents,
+    }))
   })
 }

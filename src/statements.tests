@@ -98,3 +98,144 @@ test "a shop isn't owed what its terminal took while it was lent out" {
     expect amounts(town.issue(town.b, "2027-03")) == [11 + 12, 0, 11 + 12, 0]
   })
 }
+
+fn Town.get(self, shop: Str, rest: Str) -> Reply { @admin.get("/shops/{shop}/statements{rest}") }
+
+fn column(listing: Reply, field: Str) -> List<Text> {
+  List.filled_by(listing.int_at("items.size"), i => listing.text_at("items.{i}.{field}"))
+}
+
+fn Town.lines(self, shop: Str, month: Str) -> List<Text> {
+  listing = @get(shop, "/{month}/lines")
+  List.filled_by(listing.int_at("items.size"), i => {
+    ["kind", "serial", "reference", "cents"].map(it => listing.text_at("items.{i}.{it}")).join(" ")
+  })
+}
+
+// The ticket's cases 1 to 7, in order of time.
+test "statements follow late payments, moves and sales, and never change" {
+  with_town(town => {
+    (a, b, c) = (town.a, town.b, town.c)
+    expect town.pay_at("03-10T12:00:00", "T1", "p1", 1_000) == "approved"
+    expect town.pay_at("03-10T13:00:00", "T3", "p5", 500) == "no_shop"
+    expect town.pay_at("03-10T14:00:00", "T4", "p6", 600) == "approved"
+    town.go_to("03-11T12:00:00")
+    _ = place(town.admin, "T3", a, utc("03-02T00:00:00"))
+    expect town.pay_at("03-20T12:00:00", "T4", "p7", 900) == "approved"
+    expect town.pay_at("03-31T21:59:59", "T2", "p1", 250) == "approved"
+    expect town.issue(a, "2027-03").text_at("error") == "month_not_over"
+    expect town.pay_at("03-31T22:00:00", "T1", "p2", 400) == "approved"
+
+    town.go_to("04-01T12:00:00")
+    march = town.issue(a, "2027-03")
+    march_lines = town.get(a, "/2027-03/lines")
+    expect march.status() == 201 and amounts(march) == [1_250, 0, 1_250, 0]
+    expect town.lines(a, "2027-03") == ["payment T1 p1 1000", "payment T2 p1 250"]
+    expect column(march_lines, "at") == [utc("03-10T12:00:00.000"), utc("03-31T21:59:59.000")]
+    expect amounts(town.issue(c, "2027-03")) == [1_500, 0, 1_500, 0]
+
+    town.go_to("04-03T12:00:00")
+    expect pay(town.bank, "T1", "p3", utc("03-30T12:00:00"), 300).status() == 201
+    again = town.issue(a, "2027-03")
+    expect again.status() == 200 and again.body == march.body
+    expect town.get(a, "/2027-03/lines").body == march_lines.body
+
+    town.go_to("04-05T12:00:00")
+    bought = scenes.sell_to(town.admin, c, "cy", 4, utc("03-15T12:00:00"))
+
+    town.go_to("05-01T12:00:00")
+    april = town.issue(a, "2027-04")
+    expect amounts(april) == [400, 300, 700, 0]
+    expect town.lines(a, "2027-04") == ["late T1 p3 300", "payment T1 p2 400"]
+    expect amounts(town.issue(c, "2027-04")) == [0, -900, 0, 900]
+    expect amounts(town.issue(bought, "2027-04")) == [0, 0, 0, 0]
+    expect town.lines(bought, "2027-04").is_empty()
+
+    town.go_to("05-02T12:00:00")
+    _ = place(town.admin, "T1", b, utc("03-05T12:00:00"))
+
+    town.go_to("06-01T12:00:00")
+    expect amounts(town.issue(a, "2027-05")) == [0, -1_700, 0, 1_700]
+    expect town.lines(a, "2027-05")
+      == ["taken_back T1 p1 -1000", "taken_back T1 p3 -300", "taken_back T1 p2 -400"]
+    expect amounts(town.issue(b, "2027-05")) == [1_700, 0, 1_700, 0]
+    expect amounts(town.issue(c, "2027-05")) == [0, 0, 0, 900]
+    expect not town.get(a, "/2027-05/lines").contains(b)
+    expect not town.get(b, "/2027-05/lines").contains(a)
+
+    scenarios.power_loss()
+    scenarios.start([])
+    expect town.get(a, "/2027-03").body == march.body and town.get(a, "/2027-04").body == april.body
+    expect town.get(a, "/2027-03/lines").body == march_lines.body
+    expect town.lines(a, "2027-04") == ["late T1 p3 300", "payment T1 p2 400"]
+
+    expect town.pay_at("06-10T12:00:00", "T2", "p4", 2_000) == "approved"
+    town.go_to("07-01T12:00:00")
+    expect amounts(town.issue(a, "2027-06")) == [2_000, 0, 300, 0]
+    town.go_to("07-02T12:00:00")
+    _ = place(town.admin, "T1", a, utc("03-05T12:00:00"))
+
+    town.go_to("08-01T12:00:00")
+    expect amounts(town.issue(a, "2027-07")) == [0, 1_700, 1_700, 0]
+    expect town.lines(a, "2027-07") == ["late T1 p1 1000", "late T1 p3 300", "late T1 p2 400"]
+    expect amounts(town.issue(b, "2027-07")) == [0, -1_700, 0, 1_700]
+    skipped = town.issue(b, "2027-06")
+    expect skipped.status() == 409 and skipped.text_at("error") == "month_out_of_turn"
+
+    (ann, bo, anns) = (log_in("ann"), log_in("bo"), "/shops/{a}/statements")
+    expect column(ann.get(anns), "month") == ["2027-07", "2027-06", "2027-05", "2027-04", "2027-03"]
+    expect ann.get("{anns}/2027-03").body == march.body
+    expect ann.get("{anns}/2027-03/lines").body == march_lines.body
+    for caller in [ann, town.bank] {
+      expect caller.put("{anns}/2027-03", "").status() == 403
+      expect caller.get("/statements/2027-03").status() == 403
+    }
+
+    for path in [anns, "{anns}/2027-03", "{anns}/2027-03/lines"] {
+      expect bo.get(path).status() == 404 and town.bank.get(path).status() == 404
+    }
+
+    for rest in ["", "/lines"] {
+      expect bo.get("/shops/{b}/statements/2027-06{rest}").status() == 404
+    }
+
+    transfers = town.admin.get("/statements/2027-03")
+    expect column(transfers, "shop") == [a, c] and transfers.json_at("items.0") == march.body
+  })
+}
+
+// Reads a list one item at a time.
+fn paged(client: TestClient, path: Str, field: Str) -> List<Text> {
+  var items = List<Text>(), from = ""
+  loop {
+    page = client.get("{path}?limit=1&from={from}")
+    expect page.int_at("items.size") == 1
+    items.append(column(page, field))
+    if page.json_at("next") == "null" { return items }
+    from = page.text_at("next")
+  }
+}
+
+test "all three lists come in pages" {
+  with_town(town => {
+    town.go_to("03-10T12:00:00")
+    for (serial, reference, micros) in [
+      ("T1", "d", 2),
+      ("T2", "a", 1),
+      ("T1", "c", 1),
+      ("T1", "b", 1),
+    ] {
+      _ = pay(town.bank, serial, reference, utc("03-10T11:00:00.00000{micros}"))
+    }
+
+    town.go_to("04-01T12:00:00")
+    _ = town.issue(town.a, "2027-02")
+    for shop in [town.c, town.a, town.b] { _ = town.issue(shop, "2027-03") }
+
+    path = "/shops/{town.a}/statements"
+    expect paged(town.admin, path, "month") == ["2027-03", "2027-02"]
+    expect paged(town.admin, "{path}/2027-03/lines", "reference") == ["b", "c", "a", "d"]
+    expect paged(town.admin, "/statements/2027-03", "shop") == [town.a, town.b, town.c]
+    expect town.admin.get("/statements/2027-01").int_at("items.size") == 0
+  })
+}
