@@ -1,6 +1,7 @@
 // The routes that issue statements and show them.
 import error
 import json { Json }
+import system
 import time { YearMonth }
 import server/http { Request, Response, SignedIn }
 import server/verbs { Verbs }
@@ -15,7 +16,9 @@ pub fn add_routes(edit router: http.Router<Text>) {
   router.read("GET /shops/:id/statements/:month", show)
   router.read("GET /shops/:id/statements/:month/lines", list_lines)
   router.read("GET /statements/:month", list_for_month)
-  router.with(http.Options { cpu: 60s }, group => {
+
+  // This reads all of a shop's payments. A limit would leave a large shop with no way to be paid.
+  router.with(http.Options { time_limit: forever, memory: system.no_limit }, group => {
     group.write("PUT /shops/:id/statements/:month", issue)
   })
 }

@@ -3,58 +3,18 @@
 // its address in URL.
 import exec
 import json { Json }
-import settings
 import tasks
 import time
-import web
+import ./support/built { get, log_in, post, put, start, stop, timed }
 
 data Line is Json { category: Text, cents: Int }
 
-const password = "a long password"
 const payers = 20
 const payments_each = 250
 
-// Starts the server, and waits until it says that it's ready.
-fn start() -> exec.Child {
-  program = settings.program("PROGRAM") else panic("PROGRAM isn't set")
-  options = exec.Start {
-    output: :pipe,
-    error: :discard,
-    env: [
-      exec.Variable { name: "ADMIN_NAME", value: "root" },
-      exec.Variable { name: "ADMIN_PASSWORD", value: password },
-    ],
-    overrides: exec.any_environment(),
-  }
-
-  :started(server) = exec.start(program, options) else panic("the server didn't start")
-  if Exec.stream(server, :output)?.next() is none { panic("the server didn't start") }
-  server
-}
-
-fn put(api: web.Client, path: Url, body: Str) -> json.Doc {
-  json.parse(
-    api.request(path, web.Request { method: "PUT", body: :bytes("application/json", body) }).body
-  )
-}
-
-fn get(api: web.Client, path: Url) -> json.Doc { json.parse(api.get(path).body) }
-
-fn post(api: web.Client, path: Url, body: Str) -> json.Doc {
-  json.parse(api.post(path, :bytes("application/json", body)).body)
-}
-
-fn timed<E>(name: Str, work: fn() fails E) {
-  began = Clock.monotonic()
-  work()
-  Console.print("{name}: {(Clock.monotonic() - began).ms()} ms")
-}
-
 fn main() {
-  url = settings.url("URL") else panic("URL isn't set")
-  var api = web.Client { site: web.site(url) }, server = start()
-  login = json.object().put("name", "root").put("password", password).finish()
-  api.auth = web.bearer_from_secret(post(api, "/login", login).at("token").text(), url)
+  var server = start()
+  api = log_in()
 
   // As many lines as are allowed, each with the longest name and the largest amount.
   category = "É".repeat(50)
@@ -118,5 +78,5 @@ fn main() {
     if count != payers * payments_each + 1 { panic("a payment is lost") }
   })
 
-  if exec.stop(server, :term, 10s) is not :exited(0) { panic("the server didn't stop cleanly") }
+  stop(server)
 }

@@ -1,0 +1,56 @@
+// Runs the built server for the scripts, and calls it. Its path is in PROGRAM, and its address in
+// URL.
+import exec
+import json
+import settings
+import web
+
+const password = "a long password"
+
+// Starts the server, and waits until it says that it's ready.
+pub fn start() -> exec.Child {
+  program = settings.program("PROGRAM") else panic("PROGRAM isn't set")
+  options = exec.Start {
+    output: :pipe,
+    error: :discard,
+    env: [
+      exec.Variable { name: "ADMIN_NAME", value: "root" },
+      exec.Variable { name: "ADMIN_PASSWORD", value: password },
+    ],
+    overrides: exec.any_environment(),
+  }
+
+  :started(server) = exec.start(program, options) else panic("the server didn't start")
+  if Exec.stream(server, :output)?.next() is none { panic("the server didn't start") }
+  server
+}
+
+pub fn stop(take server: exec.Child) {
+  if exec.stop(server, :term, 10s) is not :exited(0) { panic("the server didn't stop cleanly") }
+}
+
+pub fn put(api: web.Client, path: Url, body: Str) -> json.Doc {
+  json.parse(
+    api.request(path, web.Request { method: "PUT", body: :bytes("application/json", body) }).body
+  )
+}
+
+pub fn get(api: web.Client, path: Url) -> json.Doc { json.parse(api.get(path).body) }
+
+pub fn post(api: web.Client, path: Url, body: Str) -> json.Doc {
+  json.parse(api.post(path, :bytes("application/json", body)).body)
+}
+
+pub fn timed<E>(name: Str, work: fn() fails E) {
+  began = Clock.monotonic()
+  work()
+  Console.print("{name}: {(Clock.monotonic() - began).ms()} ms")
+}
+
+pub fn log_in() -> web.Client {
+  url = settings.url("URL") else panic("URL isn't set")
+  var api = web.Client { site: web.site(url) }
+  login = json.object().put("name", "root").put("password", password).finish()
+  api.auth = web.bearer_from_secret(post(api, "/login", login).at("token").text(), url)
+  api
+}
