@@ -20,10 +20,17 @@ pub data Shop {
   history: List<Status> = [],
   closed: Int? = none,
   buyer: Int? = none,
+  statements: List<Statement> = [],
+  credited: List<Text> = [],  // the references of the payments that stand credited
 }
 
 pub data Move { terminal: Int, step: Int, shop: Int? }
 pub data Payment { terminal: Int, step: Int, is_all_food: Bool }
+
+// A payment that was answered `approved`.
+pub data Taken { payment: Payment, month: Int, reference: Text, cents: Int }
+
+pub data Statement { month: Int, lines: List<(Text, Taken)>, amounts: List<Int> }
 
 pub data Model {
   step: Int = 0,
@@ -36,6 +43,7 @@ pub data Model {
   ]),
   shops: List<Shop> = [],
   moves: List<Move> = [],
+  taken: List<Taken> = [],
 }
 
 pub fn Shop.latest_month(self) -> Int? { @reports.keys().max() }
@@ -141,4 +149,36 @@ pub fn Model.verdict(self, payment: Payment, month: Int) -> Text {
     "eligible_items" if not payment.is_all_food => "over_eligible_amount"
     else => "approved"
   }
+}
+
+pub fn Model.is_owed(self, it: Taken, index: Int) -> Bool {
+  @verdict(it.payment, it.month) == "approved"
+    and @holder(it.payment.terminal, it.payment.step) == index
+}
+
+pub fn Model.issue(edit self, index: Int, month: Int) {
+  var shop = @shops[index], lines = List<(Text, Taken)>(), payments = 0, adjustments = 0
+  previous = copy shop.statements.last()
+  for it in @taken.sorted_by(it => (it.payment.step, it.payment.terminal, it.reference[..])) {
+    (is_owed, is_credited) = (@is_owed(it, index), shop.credited.has(it.reference))
+    is_before = previous is some(last) and it.month <= last.month
+    if is_owed and not is_before and it.month <= month {
+      lines.push(("payment", it))
+      payments += it.cents
+      shop.credited.push(it.reference)
+    } else if is_owed and is_before and not is_credited {
+      lines.push(("late", it))
+      adjustments += it.cents
+      shop.credited.push(it.reference)
+    } else if is_credited and not is_owed {
+      lines.push(("taken_back", Taken { ..it, cents: -it.cents }))
+      adjustments -= it.cents
+      shop.credited.retain(reference => reference != it.reference)
+    }
+  }
+
+  balance = payments + adjustments - if previous is some(last) { last.amounts[3] } else { 0 }
+  (payable, debt) = if balance > 0 { (balance, 0) } else { (0, -balance) }
+  shop.statements.push(Statement { month, lines, amounts: [payments, adjustments, payable, debt] })
+  @shops[index] = shop
 }

@@ -96,3 +96,7 @@ pub fn sell_to(admin: TestClient, shop: Str, buyer: Str, number: Int, at: Str? =
   sale = json.object().put("owner", buyer).put("siret", number.zero_pad(14)).put("at", at)
   admin.post("/shops/{shop}/sale", sale.finish()).text_at("id")
 }
+
+pub fn amounts(statement: Reply) -> List<Int> {
+  ["payments", "adjustments", "payable", "debt"].map(name => statement.int_at("{name}_cents"))
+}

@@ -1,5 +1,7 @@
 import server/scenarios { Reply, TestClient }
-import ./scenes { log_in, new_bakery, pay, place, report, set_clock, sign_up, with_network }
+import ./scenes {
+  amounts, log_in, new_bakery, pay, place, report, set_clock, sign_up, with_network,
+}
 
 with scenarios
 
@@ -42,10 +44,6 @@ fn Town.pay_at(edit self, at: Str, serial: Str, reference: Str, cents: Int) -> T
 
 fn Town.issue(self, shop: Str, month: Str) -> Reply {
   @admin.put("/shops/{shop}/statements/{month}", "")
-}
-
-fn amounts(reply: Reply) -> List<Int> {
-  ["payments", "adjustments", "payable", "debt"].map(name => reply.int_at("{name}_cents"))
 }
 
 test "a statement is issued once its month is over in Paris, and in turn" {

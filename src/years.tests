@@ -3,7 +3,7 @@ import json
 import random
 import time { YearMonth }
 import server/scenarios { Reply, TestClient }
-import ./model { Model, Move, Payment, Shop, Sold, Thresholds }
+import ./model { Model, Move, Payment, Shop, Sold, Statement, Taken, Thresholds }
 import ./sales { Line }
 import ./scenes
 
@@ -40,6 +40,9 @@ test "over years, the server agrees with a plain model" (seed: u64) {
 
     for _ in 0..steps { run.take_step() }
     run.compare_payments()
+    for index, shop in run.model.shops {
+      for statement in shop.statements { run.compare_statement(index, statement) }
+    }
   })
 }
 
@@ -59,6 +62,7 @@ fn Run.take_step(edit self) {
   }
 
   @compare_shop(index)
+  if @one_in(3) { @issue(index) }
 }
 
 fn Run.one_in(edit self, n: Int) -> Bool { @rng.below(n) == 0 }
@@ -248,8 +252,9 @@ fn Run.pay(edit self) {
     is_all_food: @model.has_buns,
   }
 
-  basket = lines_of(Sold { bread: 99, buns: 1, wine: 1 })
-  body = json.object().put("at", @times[payment.step]).put("cents", 100).put("lines", basket)
+  cents = 100 + @answered.size
+  basket = lines_of(Sold { bread: cents - 1, buns: 1, wine: 1 })
+  body = json.object().put("at", @times[payment.step]).put("cents", cents).put("lines", basket)
   (path, sent) = ("/terminals/T{payment.terminal}/payments/{@answered.size}", body.finish())
 
   // What's too late for the processor is left to an administrator.
@@ -261,7 +266,53 @@ fn Run.pay(edit self) {
 
   expect reply.status() == 201
   expect reply.json_at("decision") == @decision(payment)
+  month = @months[payment.step]
+  if @model.verdict(payment, month) == "approved" {
+    @model.taken.push(Taken { payment, month, reference: "{@answered.size}", cents })
+  }
+
   @answered.push((payment, @decision(payment)))
+}
+
+fn Run.issue(edit self, index: Int) {
+  month = @model.month - @pick([0, 1, 1, 1, 1, 2, 3])
+  issued = @model.shops[index].statements.map(it => it.month)
+  refusal: Text? = if month >= @model.month {
+    "month_not_over"
+  } else if not issued.has(month) and issued.any(other => other > month) {
+    "month_out_of_turn"
+  } else {
+    none
+  }
+
+  path = "/shops/{@ids[index]}/statements"
+  reply = @admin.put("{path}/{month_name(month)}", "")
+  if not succeeded(reply, refusal) { return }
+  expect reply.status() == if issued.has(month) { 200 } else { 201 }
+  if issued.has(month) { return }
+  @model.issue(index, month)
+
+  // This doesn't use the model's statements, so it would notice a mistake that both made.
+  all = @admin.get("{path}?limit=200")
+  paid = List.filled_by(all.int_at("items.size"), i => all.int_at("items.{i}.payable_cents")).sum()
+  owed = @model.taken.filter(it => it.month <= month and @model.is_owed(it, index))
+  expect paid - reply.int_at("debt_cents") == owed.sum(it => it.cents)
+}
+
+fn Run.compare_statement(self, index: Int, statement: Statement) {
+  path = "/shops/{@ids[index]}/statements/{month_name(statement.month)}"
+  expect scenes.amounts(@admin.get(path)) == statement.amounts
+  lines = statement.lines.map(((kind, it)) => {
+    json.object()
+      .put("kind", kind)
+      .put("serial", "T{it.payment.terminal}")
+      .put("reference", it.reference)
+      .put("at", @times[it.payment.step])
+      .put("cents", it.cents)
+      .finish()
+  })
+
+  expect @admin.get("{path}/lines?limit=200").json_at("items") == "[{lines.join(",")}]"
 }
 
 fn Run.compare_shop(self, index: Int) {
