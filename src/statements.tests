@@ -1,3 +1,4 @@
+import tasks
 import server/scenarios { Reply, TestClient }
 import ./scenes {
   amounts, log_in, new_bakery, pay, place, report, set_clock, sign_up, with_network,
@@ -235,5 +236,81 @@ test "all three lists come in pages" {
     expect paged(town.admin, "{path}/2027-03/lines", "reference") == ["b", "c", "a", "d"]
     expect paged(town.admin, "/statements/2027-03", "shop") == [town.a, town.b, town.c]
     expect town.admin.get("/statements/2027-01").int_at("items.size") == 0
+  })
+}
+
+test "a buyer is owed what it took once it was accepted, and a closed shop what it took before" {
+  with_town(town => {
+    _ = town.pay_at("03-10T12:00:00", "T4", "p1", 600)
+    town.go_to("03-15T12:00:00")
+    bought = scenes.sell_to(town.admin, town.c, "bo", 4)
+    expect town.pay_at("03-20T12:00:00", "T4", "p2", 70) == "shop_not_accepted"
+    town.go_to("04-01T12:00:00")
+    expect report(town.admin, bought, "2027-03").text_at("standing") == "probation"
+    town.go_to("04-20T12:00:00")
+    for day in [10, 20] {
+      sale = `{"at":"2027-04-DAYT12:00:00Z","cents":DAY,"lines":[{"category":"bread","cents":99}]}`
+      _ = town.admin.put("/terminals/T4/payments/p{day}", sale.replace("DAY", "{day}"))
+    }
+
+    town.go_to("05-01T12:00:00")
+    expect town.admin.post("/shops/{bought}/closure", `{"at":"2027-04-20T12:00:00Z"}`).status()
+      == 200
+    for shop in [town.c, bought] { expect town.issue(shop, "2027-04").status() == 201 }
+    expect town.lines(town.c, "2027-04") == ["payment T4 p1 600"]
+    expect town.lines(bought, "2027-04") == ["payment T4 p10 10"]
+
+    // Each sees only their own side of the sale.
+    expect log_in("cy").get("/shops/{town.c}/statements/2027-04").status() == 200
+    expect log_in("cy").get("/shops/{bought}/statements/2027-04").status() == 404
+    expect log_in("bo").get("/shops/{town.c}/statements/2027-04").status() == 404
+  })
+}
+
+test "statements that race each other and a late payment count each payment once" {
+  with_town(town => {
+    _ = town.pay_at("03-10T12:00:00", "T1", "p1", 1_000)
+    town.go_to("05-01T12:00:00")
+    statuses = simulate(only: [], () => tasks.map_index(4, i => match i {
+      0 => pay(town.admin, "T1", "p2", utc("03-11T12:00:00"), 300).status()
+      1 => town.issue(town.a, "2027-03").status()
+      else => town.issue(town.a, "2027-04").status()
+    }))
+
+    expect statuses[0] == 201 and statuses[1] is 201 | 409 and statuses[2..].sorted() == [200, 201]
+    town.go_to("06-01T12:00:00")
+    _ = town.issue(town.a, "2027-05")
+    issued = town.get(town.a, "")
+    expect issued.int_at("items.size") == if statuses[1] == 201 { 3 } else { 2 }
+    expect column(issued, "payable_cents").sum(it => it.to_int() else panic("a number")) == 1_300
+  })
+}
+
+// This runs many times, each with a different crash, power loss, full disk or failed sync.
+test "whatever fails, a statement that races a move is saved whole or not at all" {
+  set_time_limit(120s)
+  with_town(town => {
+    for day in [10, 11] { _ = town.pay_at("03-{day}T12:00:00", "T1", "p{day}", day) }
+    town.go_to("04-01T12:00:00")
+    replies = simulate(() => tasks.map_index(2, i => {
+      if i == 0 {
+        town.issue(town.a, "2027-03")
+      } else {
+        place(town.admin, "T1", town.b, utc("03-11T00:00:00"))
+      }
+    }))
+
+    retry = town.issue(town.a, "2027-03")
+    if replies[0].end is :status(201) {
+      expect retry.status() == 200 and retry.body == replies[0].body
+    }
+
+    if retry.int_at("payable_cents") == 10 {
+      expect town.admin.get("/terminals/T1").text_at("shop") == town.b
+      expect town.lines(town.a, "2027-03") == ["payment T1 p10 10"]
+    } else {
+      expect amounts(retry) == [21, 0, 21, 0]
+      expect town.lines(town.a, "2027-03") == ["payment T1 p10 10", "payment T1 p11 11"]
+    }
   })
 }
