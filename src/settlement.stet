@@ -3,7 +3,7 @@ import error
 import time { YearMonth }
 import ./calendar
 import ./payment { decide }
-import ./state { State }
+import ./state { CheckedPayment, LineKey, State }
 import ./statement { Owed, PaymentId, Statement }
 
 // Saves the statement and its lines. The month mustn't have been issued already.
@@ -24,27 +24,53 @@ pub fn issue(edit state: State, id: Str, month: YearMonth, now: Moment) -> State
   amounts = statement.amounts_of(lines, previous?.1.amounts.debt_cents else 0)
   issued = Statement { name: shop.name, siret: shop.siret, issued_at: now, amounts }
   state.statements.insert((id, month), issued)
-  for position, line in lines { state.statement_lines.insert((id, month, position), line) }
+  for position, line in lines {
+    invariant every key: LineKey {
+      state.statement_lines.row(key) == (old state).statement_lines.row(key)
+        or (key.0 == id and key.1 == month and (old state).statement_lines.row(key) is none)
+    }
+
+    state.statement_lines.insert((id, month, position), line)
+  }
+
   issued
 }
 
 // What the shop is owed for the payments that were made before `end`, by all that's known now.
 fn owed_to(state: State, id: Str, end: Moment) -> Owed {
+  claim every payment, cents in result { is_owed(state, id, payment, cents) }
+
   var owed = Owed()
-  for serial in state.terminals_sent_to(id) {
-    (since, until) = state.time_with(id, serial) else panic("it was sent to that shop")
+  for terminal in state.terminals_sent_to(id) {
+    invariant every payment, cents in owed { is_owed(state, id, payment, cents) }
+
+    (since, until) = state.time_with(id, terminal) else panic("it was sent to that shop")
     rows = state.payments
       .all_by(it => it.time)
-      .from((serial, since))
-      .before(some((serial, min(until else end, end))))
+      .from((terminal, since))
+      .before(some((terminal, min(until else end, end))))
     for row in rows {
-      (payment, answer) = (row.value().payment, row.value().decision)
+      invariant every payment, cents in owed { is_owed(state, id, payment, cents) }
+
+      (serial, reference) = row.key()
+      CheckedPayment { payment, decision } = row.value()
       current = decide(state, serial, payment)
-      if answer.verdict == :approved and current.verdict == :approved and current.shop == id {
-        owed[PaymentId { at: payment.at, serial, reference: row.key().1 }] = payment.cents
+      if decision.verdict == :approved and current.verdict == :approved and current.shop == id {
+        owed[PaymentId { at: payment.at, serial, reference }] = payment.cents
       }
     }
   }
 
   owed
+}
+
+// Whether a saved payment of this amount was approved, and would be now, at this shop.
+spec fn is_owed(state: State, id: Str, payment: PaymentId, cents: Int) -> Bool {
+  saved = state.payments.row((payment.serial, payment.reference)) else return false
+  saved.payment.at == payment.at
+    and saved.payment.cents == cents
+    and saved.decision.verdict == :approved
+    and if decide(state, payment.serial, saved.payment) returns current {
+      current.verdict == :approved and current.shop == id
+    }
 }

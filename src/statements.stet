@@ -5,7 +5,7 @@ import system
 import time { YearMonth }
 import server/http { Request, Response, SignedIn }
 import server/verbs { Verbs }
-import ./access { Admin }
+import ./access { Admin, Role }
 import ./paging { Listing, Wanted }
 import ./settlement
 import ./state { database, State }
@@ -85,6 +85,11 @@ fn list_for_month(
 }
 
 fn find(state: State, caller: SignedIn<Text>, id: Str, month: YearMonth) -> Statement {
+  claim if succeeds {
+    (state.shops.row(id)?.owner_id == caller.id or caller.role >= Role.admin.rank)
+      and state.statements.row((id, month)) == some(result)
+  }
+
   _ = access.shop(state, caller, id)
   error.found(state.statements.get((id, month)))
 }
