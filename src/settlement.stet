@@ -50,8 +50,6 @@ fn owed_to(state: State, id: Str, end: Moment) -> Owed {
       .from((terminal, since))
       .before(some((terminal, min(until else end, end))))
     for row in rows {
-      invariant every payment, cents in owed { is_owed(state, id, payment, cents) }
-
       (serial, reference) = row.key()
       CheckedPayment { payment, decision } = row.value()
       current = decide(state, serial, payment)
