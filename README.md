@@ -2,7 +2,7 @@
 
 An HTTP service that admits shops to a meal voucher network from their monthly sales, narrows or
 ends their acceptance as they change, and checks each payment against the shop that had its terminal
-at the time. NOTES.md has the rules in detail.
+at the time. Monthly statements say what each shop is owed. NOTES.md has the rules in detail.
 
 A shop is judged on the share of eligible food in its last twelve months of sales:
 
@@ -45,6 +45,40 @@ It listens on `HOST`:`PORT` (127.0.0.1:8080) and keeps its data in the folder `D
     call $root PUT /terminals/T1/payments/lunch-1 \
       "{\"at\":\"$(date -u +%FT%T.%3NZ)\",\"cents\":450,\"lines\":[{\"category\":\"bread\",\"cents\":450}]}"
 
+## Paying shops
+
+Once the month is over in Paris, issue its statement for each shop, and list them for the bank. In a
+new month, sign in again first.
+
+    month=$(date -d "$(TZ=Europe/Paris date +%Y-%m-01) -1 day" +%Y-%m)
+    call $root PUT /shops/$shop/statements/$month
+    call $ann GET /shops/$shop/statements/$month/lines
+    call $root GET /statements/$month
+
+If the payment above was made that month, the last of those replies as follows. Transfer
+`payable_cents` to the shop, once for each statement. The service doesn't record transfers.
+
+    {"items":[{"shop":"…","name":"Au Bon Pain","siret":"73282932000074","month":"2027-03",
+      "issued_at":"2027-04-01T08:00:00.000Z","payments_cents":450,"adjustments_cents":0,
+      "payable_cents":450,"debt_cents":0}],"next":null}
+
+A payment is owed if it was answered `approved` and still is, to the shop that had the terminal by all
+that's known now. A statement never changes, so whatever is reported later goes in the next one:
+
+| Line | For | Counts in |
+|-|-|-|
+| `payment` | An owed payment that's dated since the month of the shop's previous statement | `payments_cents` |
+| `late` | An earlier one that doesn't stand credited | `adjustments_cents` |
+| `taken_back` | A credited one that's no longer owed to the shop. Its `cents` are negative | `adjustments_cents` |
+
+Those two amounts, less the previous statement's `debt_cents`, give `payable_cents`, or `debt_cents` if
+they're negative. A debt stays with its shop. Go on issuing statements for a shop that has closed, since
+a late report can still change what it's owed.
+
+Issuing reads all of the shop's payments, and other writes wait for it, including new payments. That
+takes one or two seconds for 100,000 payments, and grows in proportion. So issue one statement at a
+time, outside meal times.
+
 ## Routes
 
 Everyone joins as an `owner`. An `admin` can also do all that an owner or a `processor` can, for any
@@ -76,6 +110,9 @@ start the server once with a new `ADMIN_NAME`. A `?` marks what may be left out.
 | `GET /shops/:id/terminals`, `/shops/:id/terminals/:serial/payments`¹ | Its owner | |
 | `PUT /terminals/:serial/payments/:reference` | Processor | `at`, `cents`, and the basket's `lines?` |
 | `GET /terminals/:serial/payments`¹ | Processor | `since?`, `until?`, `only_revised?` |
+| `PUT /shops/:id/statements/:month` | Admin | |
+| `GET /shops/:id/statements`¹, `/shops/:id/statements/:month`, `/shops/:id/statements/:month/lines`¹ | Its owner | |
+| `GET /statements/:month`¹ | Admin | |
 
 ¹ Sent in pages. Pass `limit`, and the last page's `next` as `from`.
 
@@ -125,6 +162,16 @@ The proofs are about calls that return, and take the store's word for what it sa
 - A month's summary is shown only to the shop's owner or an administrator, with the lines that were
   saved. Anyone else's refusal for a shop is the same whatever is saved, even if there's no such
   shop. That each route makes this check, with the real caller, is only tested.
+- A shop is only found to be owed for a saved payment, at its saved amount, that was answered
+  `approved` and would be now, at that shop. That every such payment up to the month's end is found,
+  and no later one, is only tested.
+- Given what's owed and the shop's earlier lines, a statement's lines bring each payment's credit to
+  exactly what's owed for it. They're in order, with at most one for each payment, and have the kind
+  that their sign and date call for. If the shop's payable amounts so far, less its debt, equal its
+  earlier lines, then with this statement they equal what's owed. That a statement is given the shop's
+  own earlier lines, debt and period, and is saved as it was worked out, is only tested.
+- A statement is shown only to the shop's owner or an administrator. That its lines and the lists are
+  guarded in the same way is only tested.
 
 These are proved of every route that writes:
 
@@ -142,6 +189,7 @@ These are proved of every route that writes:
 - A payment is saved with the decision for its own terminal, time and amounts, and is never
   rewritten or removed.
 - Only an administrator records a payment that's over seven days old by the server's clock.
+- An issued statement is never rewritten or removed, and nor are its lines. None is added to it later.
 
 That a route saves the values that its request has, replies with what it saved, and accepts a valid
 request, is only tested.
@@ -154,7 +202,7 @@ lower than the caller's, and the compiler forbids its opt-out. The compiler lets
 module and the shop's own call the function that sets a standing.
 
 - src/years.tests takes the server through years of random summaries, corrections, rule changes,
-  sales, moves and payments, and compares its answers and refusals with a plain model's.
+  sales, moves, payments and statements, and compares its answers and refusals with a plain model's.
 - Shops with random seasons report one odd month to the server, and have to stay established through
   the two years of reviews that see it. The odd month is in their second or third year. In its first
   year, a shop that misses its high season can be ended, as above.
@@ -163,4 +211,5 @@ module and the shop's own call the function that sets a standing.
 - Each role tries to change the role and the password of each other role. That a new password ends
   the earlier tokens, and meets the rules for joining, is tested.
 - Lists, races, and recovery from crashes and disk faults are tested. test/run.stet sends the built
-  server its largest summaries and baskets, and 5,000 payments.
+  server its largest summaries and baskets, and 5,000 payments. test/statements.stet has it issue
+  statements for 100,000 payments, which one move takes to another shop and another brings back.
