@@ -20,6 +20,9 @@ None.
     exactly what it's owed for payments up to that month's end. No payment is lost or counted twice.
 12. An issued statement and its lines never change.
 13. Only administrators issue statements, and an owner sees only their own shops'.
+14. Only processors and administrators cancel payments, and only administrators cancel one that's over
+    seven days old.
+15. Cancelling a payment changes no other payment.
 
 ## Other rules
 ### Sales
@@ -83,12 +86,21 @@ None.
 - A basket is classified once, under the rules in force when the payment arrives.
 - Sending a terminal's reference again gets the first decision, however old it is and whatever the
   basket, or 409 if the time or the amount differs.
-- A processor may send and list any terminal's payments.
+- A processor may send, cancel and list any terminal's payments.
+- A payment is cancelled whole, whatever its verdict, and for good. It's then in no list of payments.
+- A processor may cancel a payment up to 168 hours after its `at`, including that very moment, however
+  late it was recorded. Cancelling it again gets 204 at any age, and changes nothing.
+- A cancelled payment keeps its reference, by rule 6. Sending it again gets the first decision, and
+  leaves it cancelled. Another time or amount gets 409 `reference_taken`.
+- Cancelling a reference that the terminal never recorded gets 404, and isn't remembered. So a payment
+  that arrives after its own cancellation stands, until it's cancelled again.
 
 ### Statements
-- A payment is owed if it was answered `approved`, and is still `approved` by all that's known now.
-  It's owed to the shop that, by all that's known now, had the terminal when it was made. So a
-  declined payment is never owed, and an approved one may turn out to be owed to nobody.
+- A payment is owed if it was answered `approved`, is still `approved` by all that's known now, and
+  hasn't been cancelled. It's owed to the shop that, by all that's known now, had the terminal when it
+  was made. So a declined payment is never owed, and an approved one may turn out to be owed to nobody.
+- A payment that's cancelled after a statement credited it stays on that statement, and the shop's
+  next one takes it back. One that's cancelled before it's credited is on no statement.
 - A statement may be issued for any month that's over in Paris, even one before the shop opened or
   after it closed. Months may be skipped, but one before the shop's latest statement gets 409
   `month_out_of_turn`.
