@@ -109,6 +109,7 @@ start the server once with a new `ADMIN_NAME`. A `?` marks what may be left out.
 | `GET /terminals/:serial` | Admin | |
 | `GET /shops/:id/terminals`, `/shops/:id/terminals/:serial/payments`¹ | Its owner | |
 | `PUT /terminals/:serial/payments/:reference` | Processor | `at`, `cents`, and the basket's `lines?` |
+| `DELETE /terminals/:serial/payments/:reference` | Processor | |
 | `GET /terminals/:serial/payments`¹ | Processor | `since?`, `until?`, `only_revised?` |
 | `PUT /shops/:id/statements/:month` | Admin | |
 | `GET /shops/:id/statements`¹, `/shops/:id/statements/:month`, `/shops/:id/statements/:month/lines`¹ | Its owner | |
@@ -129,6 +130,11 @@ changes that decision, `revised` has the new one.
 A processor has seven days (168 hours) to send a payment, and then gets 409 `too_late`. The
 terminal's clock is trusted within those days. So for a week after a move or a sale, a payment that's
 dated before it is still judged by the old shop. An administrator may record a payment of any age.
+
+To cancel a payment that was keyed by mistake, `DELETE` it, and send the right amount under a new
+reference. It gets 204, and leaves the terminal's list and the shop's. A processor has seven days (168
+hours) from the payment's `at`, and then gets 409 `too_late`. An administrator may cancel one of any
+age. Cancelling it again gets 204 at any age, and sending it again doesn't bring it back.
 
 ## What's proved
 

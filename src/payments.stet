@@ -1,4 +1,4 @@
-// The routes that check payments and list them.
+// The routes that check payments, cancel them and list them.
 import error
 import json { Json }
 import server/http { Request, Response, SignedIn }
@@ -8,12 +8,13 @@ import ./access { Processor }
 import ./paging { Listing, Wanted }
 import ./payment { Amount, Decision, Payment, Reference, Verdict, decide }
 import ./sales { Lines }
-import ./state { CheckedPayment, database, State }
+import ./state { CheckedPayment, database, PaymentKey, State }
 import ./terminal { Serial }
 
 pub fn add_routes(edit router: http.Router<Text>) {
   router.read("GET /terminals/:serial/payments", list_for_terminal)
   router.read("GET /shops/:id/terminals/:serial/payments", list_for_shop)
+  router.write("DELETE /terminals/:serial/payments/:reference", delete)
   router.with(http.Options { max_body: 1 << 20 }, group => {
     group.write("PUT /terminals/:serial/payments/:reference", check)
   })
@@ -24,6 +25,9 @@ const max_clock_skew = 5m
 
 // How long a processor has to send a payment.
 const max_delay = 24h * 7
+
+// How long it has to cancel one, from when the payment was made.
+const time_to_cancel = 24h * 7
 
 // `decision` is the answer that was given. `revised` is what it would be now, if that's different.
 data PaymentView { reference: Text, at: Moment, cents: Int, decision: Decision, revised: Decision? }
@@ -75,7 +79,30 @@ fn check(
   })
 }
 
-// A page of a terminal's payments from `since` up to but not including `until`, latest first.
+fn delete(
+  processor: Processor,
+  request: Request,
+  serial: Serial,
+  reference: Reference,
+) -> Response {
+  database.write(request, processor.caller, (state, tx) => {
+    mark_cancelled(edit state, (serial, reference), tx.now, access.may_cancel_late(tx))
+    http.empty(204)
+  })
+}
+
+fn mark_cancelled(edit state: State, key: PaymentKey, now: Moment, may_be_late: Bool) {
+  checked = error.found(state.payments.get(key))
+  if checked.is_cancelled { return }
+  if now > checked.payment.at + time_to_cancel and not may_be_late {
+    fail error.conflict("the payment is over seven days old", code: "too_late")
+  }
+
+  state.payments.put(key, CheckedPayment { ..checked, is_cancelled: true })
+}
+
+// A page of a terminal's payments from `since` up to but not including `until`, latest first. It
+// leaves out those that were cancelled.
 fn page_between<T: Owned>(
   state: State,
   serial: Str,
@@ -87,11 +114,10 @@ fn page_between<T: Owned>(
   var rows = state.payments.all_by(it => it.time).under(serial)
   if since is some(moment) { rows = rows.from((serial, moment)) }
   if until is some(moment) { rows = rows.before(some((serial, moment))) }
-  rows.reversed().page<T>(
-    wanted.from,
-    wanted.limit,
-    ((_, reference), checked) => to_item(reference, checked),
-  )
+  rows.reversed().page<T>(wanted.from, wanted.limit, ((_, reference), checked) => {
+    if checked.is_cancelled { return none }
+    to_item(reference, checked)
+  })
 }
 
 data Filter is http.Query {

@@ -91,6 +91,10 @@ pub fn pay(client: TestClient, serial: Str, reference: Str, at: Str, cents: Int 
   client.put("/terminals/{serial}/payments/{reference}", payment.finish())
 }
 
+pub fn cancel(client: TestClient, serial: Str, reference: Str) -> Reply {
+  client.delete("/terminals/{serial}/payments/{reference}")
+}
+
 // Returns the id of the buyer's shop.
 pub fn sell_to(admin: TestClient, shop: Str, buyer: Str, number: Int, at: Str? = none) -> Text {
   sale = json.object().put("owner", buyer).put("siret", number.zero_pad(14)).put("at", at)

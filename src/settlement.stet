@@ -51,7 +51,7 @@ fn owed_to(state: State, id: Str, end: Moment) -> Owed {
       .before(some((terminal, min(until else end, end))))
     for row in rows {
       (serial, reference) = row.key()
-      CheckedPayment { payment, decision } = row.value()
+      CheckedPayment { payment, decision, .. } = row.value()
       current = decide(state, serial, payment)
       if decision.verdict == :approved and current.verdict == :approved and current.shop == id {
         owed[PaymentId { at: payment.at, serial, reference }] = payment.cents

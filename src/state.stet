@@ -35,7 +35,8 @@ pub TerminalIndexes is store.Indexes<Text, Terminal> {
 // The lines are kept as they were sent, since each review classifies them afresh.
 pub data Summary { lines: Lines }
 
-pub data CheckedPayment { payment: Payment, decision: Decision }
+// A cancelled payment is kept, so that a terminal's retry can't record it again.
+pub data CheckedPayment { payment: Payment, decision: Decision, is_cancelled: Bool = false }
 
 // A terminal's serial number, and the processor's reference.
 pub type PaymentKey = (Text, Text)
@@ -198,8 +199,11 @@ pub State is saved_state.Stored {
     no_moves = terminals.all_changes(before.terminals, (_, _, _) => false)
     tx.guard_rule("only administrators move terminals", is_admin or no_moves)
 
-    no_new_payment = payments.all_changes(before.payments, (_, _, _) => false)
-    tx.guard_rule("only processors send payments", tx.role >= Role.processor.rank or no_new_payment)
+    same_payments = payments.all_changes(before.payments, (_, _, _) => false)
+    tx.guard_rule(
+      "only processors send or cancel payments",
+      tx.role >= Role.processor.rank or same_payments,
+    )
 
     // An older date could reach back to a shop that the terminal left long ago.
     only_recent = payments.all_changes(before.payments, (_, _, row) => {
@@ -207,15 +211,22 @@ pub State is saved_state.Stored {
     })
 
     kept_only_recent = tx.keeps_rule(
-      "only administrators record a payment that's over seven days old",
+      "only administrators record or cancel a payment that's over seven days old",
       is_admin or only_recent,
     )
 
     proved require kept_only_recent
 
-    payments_are_fixed = payments.all_old_rows(before.payments, _ => false)
-    kept_payments_are_fixed =
-      tx.keeps_rule("a payment is never rewritten or removed", payments_are_fixed)
+    payments_are_fixed = payments.all_changes(before.payments, (_, was, now) => {
+      checked = was else return now?.is_cancelled == false
+      now == CheckedPayment { ..checked, is_cancelled: true }
+    })
+
+    kept_payments_are_fixed = tx.keeps_rule(
+      "a payment is never removed, and only changes by being cancelled",
+      payments_are_fixed,
+    )
+
     proved require kept_payments_are_fixed
 
     no_new_statement = statements.all_changes(before.statements, (_, _, _) => false)

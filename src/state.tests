@@ -38,6 +38,9 @@ fn sample_state() -> State {
   state.shops.put("accepted", accepted_shop())
   state.summaries.put(("ann's", january), Summary { lines: [] })
   state.payments.put(("T1", "p1"), sample_payment(100))
+  state.payments.put(("T1", "a week old"), sample_payment(100, 168h))
+  state.payments.put(("T1", "older"), sample_payment(100, 168h + 1us))
+  state.payments.put(("T1", "cancelled"), cancelled(sample_payment(100)))
   add_statement(edit state, "ann's")
   state
 }
@@ -72,6 +75,10 @@ fn may_edit_shop(make_edit: fn(edit Shop)) -> Bool {
 fn sample_payment(cents: Amount, age: Duration = 0s) -> CheckedPayment {
   payment = Payment { at: edited_at - age, cents, eligible_cents: 0 }
   CheckedPayment { payment, decision: Decision { verdict: :no_shop, shop: none } }
+}
+
+fn cancelled(checked: CheckedPayment) -> CheckedPayment {
+  CheckedPayment { ..checked, is_cancelled: true }
 }
 
 // Returns whether the rules let someone of one rank give a member the other.
@@ -137,9 +144,33 @@ test "only administrators record a payment that's over seven days old" {
   expect needs_admin(state => state.payments.put(("T1", "p2"), late))
 }
 
-test "a payment is never rewritten or removed" {
+fn may_cancel(role: Role, reference: Str) -> Bool {
+  is_allowed(role, state => {
+    _ = state.payments.update(("T1", reference), it => it.is_cancelled = true)
+  })
+}
+
+test may_cancel {
+  :owner, "p1"             => false
+  :processor, "p1"         => true
+  :processor, "a week old" => true
+  :processor, "older"      => false
+  :admin, "older"          => true
+}
+
+test "a payment is never removed, and only changes by being cancelled" {
   expect not is_allowed(:admin, state => state.payments.put(("T1", "p1"), sample_payment(200)))
   expect not is_allowed(:admin, state => state.payments.remove(("T1", "p1")))
+  expect not is_allowed(:admin, state => state.payments.remove(("T1", "cancelled")))
+
+  // These bring one back, rewrite one while cancelling it, and cancel one that was never recorded.
+  for (reference, row) in [
+    ("cancelled", sample_payment(100)),
+    ("p1", cancelled(sample_payment(200))),
+    ("p2", cancelled(sample_payment(100))),
+  ] {
+    expect not is_allowed(:admin, state => state.payments.put(("T1", reference), row))
+  }
 }
 
 test "a closed shop never changes" {
