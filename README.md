@@ -62,8 +62,9 @@ If the payment above was made that month, the last of those replies as follows. 
       "issued_at":"2027-04-01T08:00:00.000Z","payments_cents":450,"adjustments_cents":0,
       "payable_cents":450,"debt_cents":0}],"next":null}
 
-A payment is owed if it was answered `approved` and still is, to the shop that had the terminal by all
-that's known now. A statement never changes, so whatever is reported later goes in the next one:
+A payment is owed if it was answered `approved`, still is, and hasn't been cancelled. It's owed to the
+shop that had the terminal, by all that's known now. A statement never changes, so whatever is reported
+or cancelled later goes in the next one:
 
 | Line | For | Counts in |
 |-|-|-|

@@ -291,6 +291,13 @@ test "a payment that was keyed by mistake is cancelled, and no other" {
     set_clock("2027-03-25T12:00:00Z")
     expect cancel(bank, "T1", "p1").status() == 204 and cancel(bank, "T1", "p5").status() == 204
     expect listed(network, "T1") == ["p2"]
+
+    set_clock("2027-04-01T12:00:00Z")
+    (root, march) = (scenes.log_in("root"), "/shops/{network.anns}/statements/2027-03")
+    expect scenes.amounts(root.put(march, "")) == [1_350, 0, 1_350, 0]
+    lines = root.get("{march}/lines")
+    expect references(lines) == ["p1", "p2"]
+    expect lines.text_at("items.0.serial") == "T2" and lines.text_at("items.1.serial") == "T1"
   })
 }
 

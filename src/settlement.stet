@@ -51,7 +51,8 @@ fn owed_to(state: State, id: Str, end: Moment) -> Owed {
       .before(some((terminal, min(until else end, end))))
     for row in rows {
       (serial, reference) = row.key()
-      CheckedPayment { payment, decision, .. } = row.value()
+      CheckedPayment { payment, decision, is_cancelled } = row.value()
+      if is_cancelled { continue }
       current = decide(state, serial, payment)
       if decision.verdict == :approved and current.verdict == :approved and current.shop == id {
         owed[PaymentId { at: payment.at, serial, reference }] = payment.cents
@@ -62,11 +63,12 @@ fn owed_to(state: State, id: Str, end: Moment) -> Owed {
   owed
 }
 
-// Whether a saved payment of this amount was approved, and would be now, at this shop.
+// Whether a saved payment of this amount was approved, would be now, at this shop, and stands.
 spec fn is_owed(state: State, id: Str, payment: PaymentId, cents: Int) -> Bool {
   saved = state.payments.row((payment.serial, payment.reference)) else return false
   saved.payment.at == payment.at
     and saved.payment.cents == cents
+    and not saved.is_cancelled
     and saved.decision.verdict == :approved
     and if decide(state, payment.serial, saved.payment) returns current {
       current.verdict == :approved and current.shop == id

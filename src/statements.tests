@@ -1,7 +1,7 @@
 import tasks
 import server/scenarios { Reply, TestClient }
 import ./scenes {
-  amounts, log_in, new_bakery, pay, place, report, set_clock, sign_up, with_network,
+  amounts, cancel, log_in, new_bakery, pay, place, report, set_clock, sign_up, with_network,
 }
 
 with scenarios
@@ -200,6 +200,35 @@ test "statements follow late payments, moves and sales, and never change" {
 
     transfers = town.admin.get("/statements/2027-03")
     expect column(transfers, "shop") == [a, c] and transfers.json_at("items.0") == march.body
+  })
+}
+
+test "a payment that's cancelled after its statement is taken back by the next, once" {
+  with_town(town => {
+    _ = town.pay_at("03-30T12:00:00", "T1", "p1", 9_500)
+    _ = town.pay_at("03-30T12:02:00", "T1", "p2", 950)
+    town.go_to("04-01T12:00:00")
+    march = town.issue(town.a, "2027-03")
+    expect amounts(march) == [10_450, 0, 10_450, 0]
+    expect cancel(town.bank, "T1", "p1").status() == 204
+
+    // This one comes too late for March, and is cancelled before any statement has it.
+    _ = pay(town.bank, "T1", "p3", utc("03-31T12:00:00"))
+    expect cancel(town.bank, "T1", "p3").status() == 204
+    _ = town.pay_at("04-10T12:00:00", "T1", "p4", 500)
+
+    town.go_to("05-01T12:00:00")
+    expect amounts(town.issue(town.a, "2027-04")) == [500, -9_500, 0, 9_000]
+    expect town.lines(town.a, "2027-04") == ["taken_back T1 p1 -9500", "payment T1 p4 500"]
+    expect town.get(town.a, "/2027-03").body == march.body
+    expect town.lines(town.a, "2027-03") == ["payment T1 p1 9500", "payment T1 p2 950"]
+
+    // A late move doesn't take it back again, or give it to another shop.
+    _ = place(town.admin, "T1", town.b, utc("03-05T12:00:00"))
+    town.go_to("06-01T12:00:00")
+    for shop in [town.a, town.b] { _ = town.issue(shop, "2027-05") }
+    expect town.lines(town.a, "2027-05") == ["taken_back T1 p2 -950", "taken_back T1 p4 -500"]
+    expect town.lines(town.b, "2027-05") == ["payment T1 p2 950", "payment T1 p4 500"]
   })
 }
 
