@@ -44,6 +44,7 @@ pub data Model {
   shops: List<Shop> = [],
   moves: List<Move> = [],
   taken: List<Taken> = [],
+  cancelled: Set<Text> = Set(),  // by reference, since no two payments here share one
 }
 
 pub fn Shop.latest_month(self) -> Int? { @reports.keys().max() }
@@ -152,7 +153,8 @@ pub fn Model.verdict(self, payment: Payment, month: Int) -> Text {
 }
 
 pub fn Model.is_owed(self, it: Taken, index: Int) -> Bool {
-  @verdict(it.payment, it.month) == "approved"
+  not @cancelled.has(it.reference)
+    and @verdict(it.payment, it.month) == "approved"
     and @holder(it.payment.terminal, it.payment.step) == index
 }
 

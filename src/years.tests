@@ -62,6 +62,7 @@ fn Run.take_step(edit self) {
   }
 
   @compare_shop(index)
+  if @one_in(8) { @cancel() }
   if @one_in(3) { @issue(index) }
 }
 
@@ -274,6 +275,29 @@ fn Run.pay(edit self) {
   @answered.push((payment, @decision(payment)))
 }
 
+fn Run.cancel(edit self) {
+  if @answered.is_empty() { return }
+  number = @answered.size - 1 - @rng.below(min(@answered.size, @pick([2, 30])))
+  (payment, reference) = (@answered[number].0, "{number}")
+  terminal = if @one_in(4) { @rng.below(terminals) } else { payment.terminal }
+  reply = scenes.cancel(@bank, "T{terminal}", reference)
+  if terminal != payment.terminal {
+    expect reply.status() == 404
+    return
+  }
+
+  is_late = @times[@model.step] - @times[payment.step] > 168h
+  if is_late and not @model.cancelled.has(reference) {
+    expect reply.status() == 409 and reply.text_at("error") == "too_late"
+    if @one_in(2) { return }
+    expect scenes.cancel(@admin, "T{terminal}", reference).status() == 204
+  } else {
+    expect reply.status() == 204
+  }
+
+  @model.cancelled.add(reference)
+}
+
 fn Run.issue(edit self, index: Int) {
   month = @model.month - @pick([0, 1, 1, 1, 1, 2, 3])
   issued = @model.shops[index].statements.map(it => it.month)
@@ -326,11 +350,19 @@ fn Run.compare_shop(self, index: Int) {
 }
 
 // Each payment still has its first answer, and is listed for just the shop that really took it.
+// One that was cancelled is in no list.
 fn Run.compare_payments(self) {
   for terminal in 0..terminals {
     listing = @admin.get("/terminals/T{terminal}/payments?limit=200")
-    expect listing.int_at("items.size") == @answered.count(it => it.0.terminal == terminal)
+    standing = List.filled_by(@answered.size, i => i).filter(i => {
+      @answered[i].0.terminal == terminal and not @model.cancelled.has("{i}")
+    })
+
+    expect listing.int_at("items.size") == standing.size
     by_shop = @ids.map(id => @admin.get("/shops/{id}/terminals/T{terminal}/payments?limit=200"))
+    for reference in @model.cancelled {
+      expect (by_shop + [listing]).all(it => not it.body.contains("\"reference\":\"{reference}\""))
+    }
 
     for i in 0..listing.int_at("items.size") {
       reference = listing.text_at("items.{i}.reference")
