@@ -35,6 +35,8 @@ fn set_up_customer(name: Str) -> Customer {
 
   scenes.set_clock("2027-03-01T09:00:00Z")
   _ = pay(bank, serial, "{name}-lunch", "2027-03-01T09:04:00Z")
+  _ = pay(bank, serial, "{name}-mistake", "2027-03-01T09:03:00Z")
+  expect scenes.cancel(bank, serial, "{name}-mistake").status() == 204
   expect admin.put("/shops/{shop}/statements/2027-02", "").int_at("payable_cents") == 950
 
   // These branches end up closed, which leaves their SIRET free for the tests to use.
@@ -102,6 +104,22 @@ test "whatever fails, an answered payment is kept and a retry doesn't record it 
     }
 
     expect bank.get("/terminals/T1/payments").int_at("items.size") == 2
+  })
+}
+
+test "whatever fails, a payment whose cancellation was answered stays cancelled" {
+  set_time_limit(120s)
+  with_network(network => {
+    (bank, at, path) = (network.bank, "2027-03-01T09:04:00Z", "/terminals/T1/payments")
+    for reference in ["p1", "p2"] { _ = pay(bank, "T1", reference, at) }
+    replies = simulate(() => tasks.map_index(2, i => {
+      if i == 0 { scenes.cancel(bank, "T1", "p1") } else { pay(bank, "T1", "p1", at) }
+    }))
+
+    if replies[0].end is :status(204) { expect bank.get(path).int_at("items.size") == 1 }
+    expect scenes.cancel(bank, "T1", "p1").status() == 204
+    left = bank.get(path)
+    expect left.int_at("items.size") == 1 and left.text_at("items.0.reference") == "p2"
   })
 }
 

@@ -315,6 +315,24 @@ test "statements that race each other and a late payment count each payment once
   })
 }
 
+test "a payment whose cancellations race its retry and a statement is never paid for in the end" {
+  with_town(town => {
+    _ = town.pay_at("03-30T12:00:00", "T1", "p1", 9_500)
+    town.go_to("04-01T12:00:00")
+    statuses = simulate(only: [], () => tasks.map_index(4, i => match i {
+      0 => town.issue(town.a, "2027-03").status()
+      1 => pay(town.bank, "T1", "p1", utc("03-30T12:00:00"), 9_500).status()
+      else => cancel(town.bank, "T1", "p1").status()
+    }))
+
+    expect statuses == [201, 200, 204, 204]
+    paid = town.get(town.a, "/2027-03").int_at("payable_cents")
+    expect paid is 0 | 9_500
+    town.go_to("05-01T12:00:00")
+    expect amounts(town.issue(town.a, "2027-04")) == [0, -paid, 0, paid]
+  })
+}
+
 // This runs many times, each with a different crash, power loss, full disk or failed sync.
 test "whatever fails, a statement that races a move is saved whole or not at all" {
   set_time_limit(120s)
