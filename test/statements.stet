@@ -1,5 +1,6 @@
 // A check of the built server, on statements for a shop with 100,000 payments that one move
-// changes. Each has the longest serial number and reference, and the largest amount.
+// changes, and that are then cancelled. Each has the longest serial number and reference, and the
+// largest amount.
 import exec
 import json
 import tasks
@@ -13,7 +14,7 @@ import /src/calendar
 import /src/sales { Line }
 import /src/shop { Shop }
 import /src/state { ShopIndexes, State, Summary }
-import ./support/built { get, log_in, post, put, start, stop, timed }
+import ./support/built { delete, get, log_in, post, put, start, stop, timed }
 
 const payers = 100
 const payments_each = 1_000
@@ -95,8 +96,10 @@ fn sum_of_lines(api: web.Client, shop: Str, month: YearMonth) -> Int {
   sum
 }
 
+fn reference(payer: Int, i: Int) -> Text { "{payer}-{i}".pad_end(100, 'x') }
+
 fn main() {
-  first = calendar.shift(calendar.month_at(Clock.now()), -3)
+  first = calendar.shift(calendar.month_at(Clock.now()), -4)
   (a, b) = ("a".repeat(32), "b".repeat(32))
   save_shops([a, b], first)
   var server = start()
@@ -111,8 +114,7 @@ fn main() {
       payers,
       payer => for i in 0..payments_each {
         payment = json.object().put("at", at + 1s * (i * payers + payer)).put("cents", cents)
-        reference = "{payer}-{i}".pad_end(100, 'x')
-        _ = put(api, "/terminals/{serial}/payments/{reference}", payment.finish())
+        _ = put(api, "/terminals/{serial}/payments/{reference(payer, i)}", payment.finish())
       },
     )
   })
@@ -132,5 +134,25 @@ fn main() {
   _ = post(api, "/terminals/{serial}/moves", to_a)
   issue(api, a, calendar.shift(first, 2), [0, total, 0, 0])
   issue(api, b, calendar.shift(first, 2), [0, -total, 0, total])
+
+  timed("cancelling them", () => {
+    _ = tasks.map_index(
+      payers,
+      payer => for i in 0..payments_each {
+        delete(api, "/terminals/{serial}/payments/{reference(payer, i)}")
+      },
+    )
+  })
+
+  timed("listing what's left", () => {
+    for page in [
+      get(api, "/terminals/{serial}/payments"),
+      get(api, "/shops/{a}/terminals/{serial}/payments"),
+    ] {
+      if page.at("items").items().count() != 0 { panic("a cancelled payment is listed") }
+    }
+  })
+
+  issue(api, a, calendar.shift(first, 3), [0, -total, 0, total])
   stop(server)
 }

@@ -41,6 +41,10 @@ pub fn post(api: web.Client, path: Url, body: Str) -> json.Doc {
   json.parse(api.post(path, :bytes("application/json", body)).body)
 }
 
+pub fn delete(api: web.Client, path: Url) {
+  _ = api.request(path, web.Request { method: "DELETE" })
+}
+
 pub fn timed<E>(name: Str, work: fn() fails E) {
   began = Clock.monotonic()
   work()
