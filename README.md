@@ -165,13 +165,17 @@ The proofs are about calls that return, and take the store's word for what it sa
   buyer.
 - A payment is approved exactly when the shop that held the terminal at that moment could then
   accept everything, or could accept eligible items and the basket has enough of them.
+- Given the time and whether the caller is an administrator, cancelling succeeds exactly when the
+  payment was recorded, and is already cancelled, is at most seven days old, or is being cancelled by
+  an administrator. It's then marked as cancelled, and a refusal changes no payment. That the lists
+  leave it out is only tested.
 - A change of trade accepts no shop that wasn't accepted, and doesn't move its lapse.
 - A month's summary is shown only to the shop's owner or an administrator, with the lines that were
   saved. Anyone else's refusal for a shop is the same whatever is saved, even if there's no such
   shop. That each route makes this check, with the real caller, is only tested.
 - A shop is only found to be owed for a saved payment, at its saved amount, that was answered
-  `approved` and would be now, at that shop. That every such payment up to the month's end is found,
-  and no later one, is only tested.
+  `approved`, would be now, at that shop, and hasn't been cancelled. That every such payment up to the
+  month's end is found, and no later one, is only tested.
 - Given what's owed and the shop's earlier lines, a statement's lines bring each payment's credit to
   exactly what's owed for it. They're in order, with at most one for each payment, and have the kind
   that their sign and date call for. If the shop's payable amounts so far, less its debt, equal its
@@ -193,9 +197,10 @@ These are proved of every route that writes:
 - A new shop has no standing. A buyer's shop is always a new one, which opens at the time of the
   sale and is judged from that month.
 - No shop is removed or given another owner, and a closed one never changes.
-- A payment is saved with the decision for its own terminal, time and amounts, and is never
-  rewritten or removed.
-- Only an administrator records a payment that's over seven days old by the server's clock.
+- A payment is saved with the decision for its own terminal, time and amounts, and is never removed.
+  It only changes by being cancelled, which is never undone.
+- Cancelling a payment changes no other payment.
+- Only an administrator records or cancels a payment that's over seven days old by the server's clock.
 - An issued statement is never rewritten or removed, and nor are its lines. None is added to it later.
 
 That a route saves the values that its request has, replies with what it saved, and accepts a valid
@@ -206,10 +211,12 @@ request, is only tested.
 Which role may change each table is checked on every write, and so is that nobody gives a role as
 high as their own. The accounts library checks on every edit of another member that their role is
 lower than the caller's, and the compiler forbids its opt-out. The compiler lets only the review's
-module and the shop's own call the function that sets a standing.
+module and the shop's own call the function that sets a standing. That only processors and
+administrators cancel payments is checked on every write too.
 
 - src/years.tests takes the server through years of random summaries, corrections, rule changes,
-  sales, moves, payments and statements, and compares its answers and refusals with a plain model's.
+  sales, moves, payments, cancellations and statements, and compares its answers and refusals with a
+  plain model's.
 - Shops with random seasons report one odd month to the server, and have to stay established through
   the two years of reviews that see it. The odd month is in their second or third year. In its first
   year, a shop that misses its high season can be ended, as above.
@@ -219,4 +226,5 @@ module and the shop's own call the function that sets a standing.
   the earlier tokens, and meets the rules for joining, is tested.
 - Lists, races, and recovery from crashes and disk faults are tested. test/run.stet sends the built
   server its largest summaries and baskets, and 5,000 payments. test/statements.stet has it issue
-  statements for 100,000 payments, which one move takes to another shop and another brings back.
+  statements for 100,000 payments, which one move takes to another shop and another brings back. It
+  then cancels them all.

@@ -92,6 +92,14 @@ fn delete(
 }
 
 fn mark_cancelled(edit state: State, key: PaymentKey, now: Moment, may_be_late: Bool) {
+  claim succeeds
+    == ((old state).payments.row(key) is some(was)
+      and (was.is_cancelled or may_be_late or now <= was.payment.at + 168h))
+  claim if succeeds { state.payments.row(key)?.is_cancelled == true }
+  claim every other: PaymentKey {
+    if fails or other != key { state.payments.row(other) == (old state).payments.row(other) }
+  }
+
   checked = error.found(state.payments.get(key))
   if checked.is_cancelled { return }
   if now > checked.payment.at + time_to_cancel and not may_be_late {

@@ -246,6 +246,7 @@ pub State is saved_state.Stored {
     if not tx.skips_proof {
       proved require every id: Text { keeps_the_past(before, after, id, tx.now) }
       proved require every key: PaymentKey { is_decided_on_arrival(before, after, key) }
+      proved require every key: PaymentKey { is_cancelled_alone(before, after, key) }
     }
   }
 }
@@ -319,4 +320,13 @@ spec fn is_decided_on_arrival(before: State, after: State, key: PaymentKey) -> B
     or if payment.decide(before, key.0, checked.payment) returns decision {
       checked.decision == decision
     }
+}
+
+// A change that cancels this payment changes no other.
+spec fn is_cancelled_alone(before: State, after: State, key: PaymentKey) -> Bool {
+  was = before.payments.row(key) else return true
+  if was.is_cancelled or after.payments.row(key)?.is_cancelled != true { return true }
+  every other: PaymentKey {
+    other == key or after.payments.row(other) == before.payments.row(other)
+  }
 }
