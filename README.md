@@ -139,72 +139,82 @@ age. Cancelling it again gets 204 at any age, and sending it again doesn't bring
 
 ## What's proved
 
-The proofs are about calls that return, and take the store's word for what it saves.
+The proofs are about calls that return, and take the store's word for what it saves. Most are about
+one step of a request, such as a review. It's only tested that a route accepts a valid request, gives
+each step the request's own values, caller and time, and replies with what it saved.
+
+**Reviews**
 
 - The eligible part of a summary or a basket is exactly its lines that a rule calls eligible, and
   its total is all of its lines. Matching a line's spelling to a rule's is only tested.
-- A review is given exactly the shop's own saved months, from the twelve up to its latest, and its
-  own trade's thresholds. No month from before that of a change of trade counts, even as the year
-  before. The standing that comes of it is the one that's saved, and it takes effect at once, unless
-  the clock has been set back to before the shop's last change.
-- A review keeps an established shop established if its saved sales would reach the minimum with any
-  one month left out, or replaced by the same month of the year before. That holds of every review,
-  whatever came before it. Apart from that and a refit, a review of some sales accepts just the
-  shops that have the minimum. It gives full acceptance only with the full share. That a review
-  follows each summary is only tested.
+- A review uses exactly the shop's own saved months, from the twelve up to its latest, and its own
+  trade's thresholds. Once its trade changes, earlier months don't count, even as the year before.
+- The standing that a review works out is the one that's saved. That a review follows each summary,
+  and that its standing takes effect at once, are only tested.
+- An established shop stays established if one month explains its shortfall. That means that it would
+  have the minimum with that month left out, or replaced by the same month of the year before.
 - A shop that a change of trade put on probation, and that has reported no sales since, stays on it
-  through eleven months, and gets no more than that. From the twelfth it needs the minimum. Telling
-  from its history that a change of trade began its probation is only tested.
+  through eleven months. From the twelfth it needs the minimum. Telling that a change of trade began
+  its probation is only tested.
+- Apart from those two cases, a review with months to judge accepts just the shops that have the
+  minimum. It gives full acceptance only with the full share.
 - A review establishes a shop exactly when it's on probation, has the minimum, and has had sales in
-  enough of its saved months since probation began, however many years they span.
-- A terminal's moves give it at most one place at each moment, and recording a move changes only the
-  time from then until the next known move. A move with no date holds from then on, even if the
-  clock has been set back, unless it's refused.
-- A terminal is held by the shop where it was last put, or by whoever had bought that shop by then,
-  through any number of sales. It's never held by a closed shop, and by none after a closure with no
-  buyer.
-- A payment is approved exactly when the shop that held the terminal at that moment could then
-  accept everything, or could accept eligible items and the basket has enough of them.
-- Given the time and whether the caller is an administrator, cancelling succeeds exactly when the
-  payment was recorded, and is already cancelled, is at most seven days old, or is being cancelled by
-  an administrator. It's then marked as cancelled, and a refusal changes no payment. That the lists
-  leave it out is only tested.
-- A change of trade accepts no shop that wasn't accepted, and doesn't move its lapse.
-- A month's summary is shown only to the shop's owner or an administrator, with the lines that were
-  saved. Anyone else's refusal for a shop is the same whatever is saved, even if there's no such
-  shop. That each route makes this check, with the real caller, is only tested.
-- A shop is only found to be owed for a saved payment, at its saved amount, that was answered
-  `approved`, would be now, at that shop, and hasn't been cancelled. That every such payment up to the
-  month's end is found, and no later one, is only tested.
-- Given what's owed and the shop's earlier lines, a statement's lines bring each payment's credit to
-  exactly what's owed for it. They're in order, with at most one for each payment, and have the kind
-  that their sign and date call for. If the shop's payable amounts so far, less its debt, equal its
-  earlier lines, then with this statement they equal what's owed. That a statement is given the shop's
-  own earlier lines, debt and period, and is saved as it was worked out, is only tested.
-- A statement is shown only to the shop's owner or an administrator. That its lines and the lists are
-  guarded in the same way is only tested.
+  enough months since probation began, however many years they span. Which month a probation begins
+  with is only tested.
+- A change of trade accepts no shop that wasn't accepted, and doesn't change when it lapses.
 
-These are proved of every route that writes:
+**Terminals and payments**
+
+- A terminal is in at most one place at each moment. A move with no date holds from then on, unless
+  it's refused, even if the clock has been set back. That a dated move holds until the next known
+  one, and that a move leaves the rest of the terminal's history alone, are only tested.
+- A terminal is held by the shop where it was last put, or by whoever had bought that shop by then,
+  through any number of sales. After a closure with no buyer, no shop holds it.
+- A payment is approved exactly when the shop that held the terminal at that moment could then
+  accept everything, or could accept eligible items and the payment's eligible amount covers it.
+  That this amount is the eligible part of its basket is only tested.
+- Cancelling succeeds exactly when the payment was recorded and one of these holds: it's at most seven
+  days old, it's already cancelled, or the caller is an administrator. It's then marked as cancelled,
+  and a refusal changes no payment. That the lists leave it out is only tested.
+
+**Statements**
+
+- A shop is found to be owed a payment only if it was answered `approved`, would be now at that shop,
+  and hasn't been cancelled. It's owed the saved amount. Finding every such payment up to the month's
+  end, and no later one, is only tested.
+- A statement's lines bring each payment's credit to exactly what's found to be owed for it. They're
+  in order, with at most one for each payment, and have the kind that their sign and date call for.
+- A statement keeps the shop's account in balance: its payable amounts so far, less its debt, equal
+  what it's found to be owed.
+- Those last two are proved of the calculation alone. That it's given the shop's own earlier lines,
+  debt and period, and that its answer is saved unchanged, are only tested.
+
+**Who sees what**
+
+- The check on a shop lets in just its owner and administrators. Anyone else gets the same refusal
+  whatever is saved, even if there's no such shop.
+- Asking for one month's summary or statement succeeds only for the shop's owner or an administrator,
+  and a summary has the lines that were saved. That the shop's other routes make the check, including
+  the lists and a statement's lines, is only tested.
+
+**Every route that writes**
 
 - What a shop could accept in the past stays as it was, and so does its history. The exception is a
   sale or a closure that's reported late, after whose date the shop accepts nothing. "The past" is
   by the server's clock.
-- A shop's latest month moves only to the next one, once that's over and its summary is saved. A
-  lapse is only ever set by the latest month. Which month a moment is in, and the date of a month's
+- A shop's latest month moves only to the next one, once that's over and its summary is saved. Only
+  that month sets when its acceptance lapses. Which month a moment is in, and the date of a month's
   lapse, are only tested.
-- The month that a shop is judged from moves only with its trade, to the month of the change, and
-  the shop is then not established.
-- A new shop has no standing. A buyer's shop is always a new one, which opens at the time of the
+- The month that a shop is judged from moves only when its trade changes, to the month of the change.
+  The shop is then not established.
+- A new shop starts as `pending`. A buyer's shop is always a new one, which opens at the time of the
   sale and is judged from that month.
 - No shop is removed or given another owner, and a closed one never changes.
 - A payment is saved with the decision for its own terminal, time and amounts, and is never removed.
   It only changes by being cancelled, which is never undone.
 - Cancelling a payment changes no other payment.
 - Only an administrator records or cancels a payment that's over seven days old by the server's clock.
-- An issued statement is never rewritten or removed, and nor are its lines. None is added to it later.
-
-That a route saves the values that its request has, replies with what it saved, and accepts a valid
-request, is only tested.
+- An issued statement and its lines are never rewritten or removed, and no line is added later.
 
 ## What's only checked or tested
 
