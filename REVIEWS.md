@@ -73,3 +73,51 @@ Each of these follows README.md or NOTES.md, and each was seen.
    discount line or a blank category gets 400, even at a `full` shop. None of them is recorded.
 10. **Is a chief who can't be locked out acceptable?** README.md warns of it. An administrator's
     request to change a chief's role gets 403, and no route removes one.
+
+## 2027-01-09, a second review, of commit 96c8a39
+
+Tried on the built server: upgrades from three earlier releases and going back, data files that were cut
+short, changed, missing or linked, two servers on one folder, a kill among payments, small memory
+limits, statements beside 700 callers who were paying, cursors from other lists, reused idempotency
+keys, odd JSON, queries and months, racing moves, registrations and sales, a chain of 300 sales, and
+administrators' slips. Tried in scenes: years of seasons, and a clock that's wrong and then put right.
+
+There's no new bug. No amount was wrong, every damaged folder was refused, and nobody saw what wasn't
+theirs. The code hasn't changed, so both bugs above still stand.
+
+Bug 2 has a second limit, which comes sooner on a small server. A first statement for 500,000 payments
+gets 507 `over_memory` with `STET_MEMORY=512M`, and works with 1G. One for 100,000 gets it with 128M.
+The server stays up. README.md doesn't mention memory.
+
+### For the owner to decide
+Each of these was seen, and breaks no detailed rule in NOTES.md. The numbers go on from the list above.
+
+11. **Should a yearly event use up a shop's one unusual month?** From March 2027, a bakery sells 600
+    cents of bread and 400 of wine a month, but 3,400 of wine at each October's fair. Its year is at
+    48%, and it stays `eligible_only` through December 2029. If June 2029 alone is like an October, it's
+    `ended` by that month. It's also `ended` if the fair of 2029 is just held in September instead.
+    NOTES.md's definition of "unusual" allows both. But SPEC.md says that one unusual month can't end a
+    shop, and README.md's only exception is a first high season. This is the nearest thing to a bug.
+12. **Should putting a rule right put its shops right?** A bakery has been `full` since its third month.
+    An administrator deletes the category `bread` by mistake, and the shop's next summary ends it. With
+    the category back, a review gives only `probation`. Likewise, three months of bread that are
+    reported before `bread` is listed give `probation` once it is, and `full` in the other order.
+13. **Should a mistaken change of trade be reversible?** A `full` bakery that's made a grocer, and a
+    bakery again at once, is on `probation`, and its sales so far no longer count. A new shop whose
+    trade is corrected before its first summary gets 409 `month_out_of_turn` for last month, so it
+    can't bring its past year, and takes no vouchers until this month is over.
+14. **Should a spell with a wrong clock stop a shop for a year?** In March 2027, the server's clock
+    reads March 2028. A `full` shop sends a summary and is issued the statement for 2028-02, and the
+    clock is put right. Its statement for 2027-03 then gets 409 `month_out_of_turn`. It reports on time,
+    but on 1 May its payments get `shop_not_accepted`, while it shows `full` with a `lapses_at` in July.
+    No route undoes either.
+15. **Should one basket pay for several payments?** At a shop on probation, two payments of 500 cents,
+    with the same terminal, time and basket of 500 of bread and 500 of wine, are both approved.
+16. **Should a payment have a ceiling, and may a processor own a shop?** A processor who owns a `full`
+    shop sends it one payment of a billion euros, and it's `approved`. Three summaries of one cent each
+    are enough to become `full`.
+17. **Should a promotion require a new password?** Eve, an administrator, sets Bo's password and signs
+    in as him. The chief promotes Bo and demotes Eve, and her token for Bo has an administrator's
+    rights. README.md warns of it, but nothing in the reply to the promotion does.
+18. **Should a processor be limited to 20 tokens?** A 21st login ends the least recently used one, which
+    then gets 401. Neither README.md nor NOTES.md says so, and it matters if each terminal signs in.
