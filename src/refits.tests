@@ -1,8 +1,7 @@
 // A shop that has no sales after its change of trade, as when it's shut for a refit.
 import time { YearMonth }
-import server/scenarios { Reply }
-import ./scenes { Network, log_in, report, set_clock, with_network }
-import ./calendar
+import server/scenarios
+import ./scenes { Network, log_in, report, report_on_time, set_clock, with_network }
 
 with scenarios
 
@@ -18,15 +17,6 @@ fn with_full_bakery_turned_restaurant(scene: fn(Str)) {
     become_restaurant(network)
     scene(network.anns)
   })
-}
-
-// Reports a month on the first day of the next. Month 0 is March 2027.
-fn report_on_time(shop: Str, n: Int, bread: Int, wine: Int = 0) -> Reply {
-  month = calendar.shift(YearMonth { year: 2027, month: 3 }, n)
-  set_clock("{calendar.shift(month, 1)}-01T12:00:00Z")
-  ann = log_in("ann")
-  if bread + wine > 0 { return report(ann, shop, "{month}", bread, wine) }
-  ann.put("/shops/{shop}/summaries/{month}", `{"lines":[]}`)
 }
 
 test "a refit leaves a shop on probation, and serves none of it" {

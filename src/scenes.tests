@@ -1,8 +1,9 @@
 // Steps that the tests of the whole server share. It runs on a simulated network, disk and clock,
 // which starts on 2027-03-01 just after 09:00 UTC.
 import json
-import time
+import time { YearMonth }
 import server/scenarios { Reply, TestClient, anonymous, as_user }
+import ./calendar
 import ./main
 
 pub fn with_server(scene: fn()) {
@@ -68,6 +69,15 @@ data Line is json.Json { category: Text, cents: Int }
 pub fn report(client: TestClient, shop: Str, month: Str, bread: Int = 100, wine: Int = 0) -> Reply {
   summary = json.object().put("lines", lines(bread, wine))
   client.put("/shops/{shop}/summaries/{month}", summary.finish())
+}
+
+// Ann reports a month on the first day of the next. Month 0 is March 2027.
+pub fn report_on_time(shop: Str, n: Int, bread: Int, wine: Int = 0) -> Reply {
+  month = calendar.shift(YearMonth { year: 2027, month: 3 }, n)
+  set_clock("{calendar.shift(month, 1)}-01T12:00:00Z")
+  ann = log_in("ann")
+  if bread + wine > 0 { return report(ann, shop, "{month}", bread, wine) }
+  ann.put("/shops/{shop}/summaries/{month}", `{"lines":[]}`)
 }
 
 pub fn place(client: TestClient, serial: Str, shop: Str, at: Str? = none) -> Reply {
