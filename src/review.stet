@@ -133,6 +133,28 @@ pub fn next_standing(
   }
 }
 
+// A shop's sales repeat each year, and keep it established. If one month is changed, a review sees
+// it either in the year or as a month of the year before, and the shop is still established.
+pub proof fn one_changed_month_ends_no_shop(
+  previous: Standing,
+  usual: Year,
+  changed: Year,
+  at: Int,
+  served: Int,
+  is_new_trade: Bool,
+  policy: Policy,
+) {
+  require previous.is_established()
+  require every month in usual { month.year_before is none or month.year_before == month.mix }
+  require 0 <= at < usual.size and changed.size == usual.size
+  require changed[..at] == usual[..at] and changed[at + 1..] == usual[at + 1..]
+  require changed[at].year_before == usual[at].mix or changed[at].mix == usual[at].mix
+
+  claim if next_standing(previous, usual, served, is_new_trade, policy).is_established() {
+    next_standing(previous, changed, served, is_new_trade, policy).is_established()
+  }
+}
+
 // A month can sink a shop by what it sold, as with a wine fair, or by what it didn't, as when a
 // seaside shop is shut in August. Leaving it out excuses the first, and last year's the second.
 fn has_unusual_month(year: Year, percent: Percent) -> Bool {

@@ -79,20 +79,23 @@ test "the largest sales don't overflow" {
 }
 
 type MonthIndex = Int where 0 <= it < 12
+type AfterFirstYear = Int where 12 <= it < 36
 
 test "whatever a shop's seasons are, one odd month never ends its acceptance" (
   seasons: [(u8, u8); 12],
-  at: MonthIndex,
+  fair: (MonthIndex, u16)?,
+  at: AfterFirstYear,
   odd: (u32, u32),
 ) {
-  // The eligible sales are doubled so that most of these shops have the minimum.
-  usual: List<Sold> = seasons.map(((eligible, other)) => (2 * Int(eligible), Int(other)))
+  // The eligible sales are doubled so that most of these shops have the minimum, but for the fair.
+  var year: List<Sold> = seasons.map(((eligible, other)) => (2 * Int(eligible), Int(other)))
+  if fair is some((month, wine)) { year[month].1 += wine }
+  usual = year + year + year + year + year
   var unusual = copy usual
   unusual[at] = (Int(odd.0), Int(odd.1))
 
-  if outcome(usual + usual).is_established() and usual.sum(it => it.0 - it.1) >= 0 {
-    later = standings(usual + usual + unusual + usual + usual)[24..]
-    expect later.all(standing => standing.is_established())
+  if standings(usual)[at - 1..].all(standing => standing.is_established()) {
+    expect standings(unusual)[at..].all(standing => standing.is_established())
   }
 }
 
