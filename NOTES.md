@@ -5,7 +5,8 @@ None.
 
 ## Rules that must always hold
 1. Sales that no rule classifies never count as eligible food.
-2. One unusual month can't end an established shop's acceptance.
+2. One unusual month can't end an established shop's acceptance. If its sales repeat each year and
+   keep it established, changing any one month after its first year never ends it.
 3. A terminal belongs to one shop at a time.
 4. Moving a terminal, or selling a shop, never carries the old shop's approval along.
 5. A payment is judged by the shop that had the terminal when it was made, and by what that shop
@@ -46,11 +47,11 @@ None.
   shop serves it over several. An ended shop comes back through probation.
 - A correction doesn't reopen a probation that has been served.
 - A shop is established once it's past probation, even with less than a year of sales. Below the
-  minimum, it keeps eligible items if one month is unusual.
-- A month is unusual just when leaving it out, or taking it as it was the year before, restores the
-  minimum, even if it comes every year. So an established shop that reports no sales at all is ended
-  only after up to two years. Sales can't show a high season that a shop has never had, so missing
-  its first one can end it.
+  minimum, it keeps eligible items just when it would reach it with one month taken as it was the year
+  before, or one left out, or both. A month with no counted summary from the year before can only be
+  left out.
+- That excuses a month even if it comes every year. So an established shop that reports no sales at
+  all is ended only after up to two years.
 - One month may narrow acceptance from full to eligible items, for as long as it pulls the year below
   the full share.
 - Acceptance lapses three months after the end of the last reported month. The shop keeps its

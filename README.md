@@ -19,8 +19,13 @@ A shop is judged on the share of eligible food in its last twelve months of sale
 A change of trade puts an accepted shop on probation, where it stays while it's shut for a refit. The
 twelfth month with no sales ends it.
 
-One unusual month can't end a shop that's past probation. But sales can't show a high season that a
-shop has never had, so missing its first one can end it.
+One unusual month can't end a shop that's past probation. Below the minimum, it keeps eligible items
+if it would reach it with one month taken as it was the year before, or one left out, or both. So a
+real decline may take a month longer to end it.
+
+A month with no counted summary from the year before can only be left out. So in a shop's first year,
+or its first in a new trade, one month can end it: a missed high season, or an odd month when a yearly
+fair already has to be left out.
 
 ## Running it
 
@@ -151,13 +156,16 @@ each step the request's own values, caller and time, and replies with what it sa
   trade's thresholds. Once its trade changes, earlier months don't count, even as the year before.
 - The standing that a review works out is the one that's saved. That a review follows each summary,
   and that its standing takes effect at once, are only tested.
-- An established shop stays established if one month explains its shortfall. That means that it would
-  have the minimum with that month left out, or replaced by the same month of the year before.
+- An established shop stays established if it would have the minimum with one month taken as it was
+  the year before, or one left out, or both.
 - A shop that a change of trade put on probation, and that has reported no sales since, stays on it
   through eleven months. From the twelfth it needs the minimum. Telling that a change of trade began
   its probation is only tested.
 - Apart from those two cases, a review with months to judge accepts just the shops that have the
   minimum. It gives full acceptance only with the full share.
+- If a shop's sales repeat each year and a review would keep it established, it still does when any one
+  month that has a year before is changed, and in the next year, when that month is the year before.
+  That's proved of one review's calculation. Following a shop through the years is only tested.
 - A review establishes a shop exactly when it's on probation, has the minimum, and has had sales in
   enough months since probation began, however many years they span. Which month a probation begins
   with is only tested.
@@ -228,8 +236,8 @@ administrators cancel payments is checked on every write too.
   sales, moves, payments, cancellations and statements, and compares its answers and refusals with a
   plain model's.
 - Shops with random seasons report one odd month to the server, and have to stay established through
-  the two years of reviews that see it. The odd month is in their second or third year. In its first
-  year, a shop that misses its high season can be ended, as above.
+  the two years of reviews that see it. The odd month is in their second or third year. Shops with a
+  yearly fair get the same test on the review's calculation, and a few examples on the server.
 - Who may read what is tested by trying each route as each kind of caller. src/privacy.tests also
   changes a shop's sales or payments, and expects no reply to another owner to differ.
 - Each role tries to change the role and the password of each other role. That a new password ends

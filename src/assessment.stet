@@ -61,13 +61,13 @@ spec fn is_earned(state: State, id: Str, standing: Standing) -> Bool {
   }
 }
 
-// Whether the shop is established, and but for one month its saved sales have its trade's minimum.
+// Whether the shop is established, and but for unusual months its saved sales have the minimum.
 spec fn must_stay_established(state: State, id: Str) -> Bool {
   shop = state.shops.row(id) else return false
   latest = shop.latest_month else return false
   books = Books { state, id, first: shop.judged_from, latest }
   minimum = state.policies.of(shop.trade).minimum_percent
-  shop.standing().is_established() and any odd in 0..12 { books.has_share_but_for(odd, minimum) }
+  shop.standing().is_established() and books.is_excused(minimum)
 }
 
 // Whether the shop is on probation, has its trade's minimum, and has had sales in enough months.

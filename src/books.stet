@@ -55,14 +55,20 @@ pub spec fn Books.eligible_up_to(self, end: Int) -> Int {
 
 pub spec fn Books.total_up_to(self, end: Int) -> Int { range_list(0, end).sum(n => @total(n)) }
 
-// Whether the latest year would have this share if the month `odd` were left out, or had been as it
-// was the year before.
-pub spec fn Books.has_share_but_for(self, odd: Int, percent: Int) -> Bool {
-  eligible = @eligible_up_to(12) - @eligible(odd)
-  total = @total_up_to(12) - @total(odd)
-  @summary(odd) is not none
-    and (reaches(eligible, total, percent)
-      or reaches(eligible + @eligible(odd - 12), total + @total(odd - 12), percent))
+// Whether the latest year would have this share if the month `odd` were as it was the year before,
+// where that counts, and the month `left_out` were left out. 12 leaves none out.
+pub spec fn Books.has_share_but_for(self, odd: Int, left_out: Int, percent: Int) -> Bool {
+  usual = if @summary(odd - 12) is none { odd } else { odd - 12 }
+  dropped = if left_out == odd { usual } else { left_out }
+  eligible = @eligible_up_to(12) - @eligible(odd) + @eligible(usual) - @eligible(dropped)
+  total = @total_up_to(12) - @total(odd) + @total(usual) - @total(dropped)
+  @summary(odd) is not none and reaches(eligible, total, percent)
+}
+
+pub spec fn Books.is_excused(self, percent: Int) -> Bool {
+  any odd in 0..12 {
+    any left_out in 0..=12 { @has_share_but_for(odd, left_out, percent) }
+  }
 }
 
 pub spec fn Books.has_share(self, percent: Int) -> Bool {
@@ -85,23 +91,29 @@ spec fn reaches(eligible: Int, total: Int, percent: Int) -> Bool {
   total > 0 and 100 * eligible >= percent * total
 }
 
-// A month that's to blame in the books is also to blame in the year that's gathered from them.
+// Months that excuse a shop in the books also excuse it in the year that's gathered from them.
 pub proof fn blame_carries_over(books: Books, year: Year, percent: Percent) {
   require books.has_year(year)
   require year.sum(it => it.mix.eligible_cents) == books.eligible_up_to(12)
   require year.sum(it => it.mix.total_cents) == books.total_up_to(12)
 
-  claim every odd in 0..12 {
-    if books.has_share_but_for(odd, percent) {
-      any at in 0..year.size { review.is_to_blame(year, at, percent) }
+  claim if books.is_excused(percent) { review.is_excused(year, percent) }
+
+  prove every odd in 0..12 {
+    every left_out in 0..=12 {
+      if books.has_share_but_for(odd, left_out, percent) { review.is_excused(year, percent) }
     }
   } by {
     if year.find_where(it => books.number(it.month) == odd) is some(at) {
+      out = year.find_where(it => books.number(it.month) == left_out) else year.size
       prove books.has_month(year[at])
-      review.leaving_out_subtracts(year, at)
-      prove year[at].mix.eligible_cents == books.eligible(odd)
-        and year[at].mix.total_cents == books.total(odd)
-      prove review.is_to_blame(year, at, percent)
+      prove if out < year.size {
+        books.has_month(year[out])
+      } else {
+        books.summary(left_out) is none
+      }
+
+      prove review.has_share_but_for(year, at, out, percent)
     }
   }
 }

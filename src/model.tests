@@ -73,8 +73,10 @@ pub fn Model.review(edit self, index: Int) {
   asked = @trades.get(shop.trade) else panic("that's a trade")
   is_established = shop.standing is "eligible_only" | "full"
   is_excused = year.any(odd => {
-    others = year.filter(month => month != odd)
-    @has_share(shop, others, asked.minimum) or @has_share(shop, others + [odd - 12], asked.minimum)
+    has_year_before = odd - 12 >= shop.first_month and shop.reports.has(odd - 12)
+    taken = year.map(month => if month == odd and has_year_before { month - 12 } else { month })
+    @has_share(shop, taken, asked.minimum)
+      or taken.any(out => @has_share(shop, taken.filter(month => month != out), asked.minimum))
   })
 
   served = shop.reports.keys().count(month => {

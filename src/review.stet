@@ -44,25 +44,23 @@ spec fn has_share(mixes: [Mix], percent: Int) -> Bool {
 
 spec fn mixes_of(months: [Month]) -> [Mix] { months.map(month => month.mix) }
 
-pub spec fn all_but(year: [Month], at: Int) -> [Mix] {
-  if 0 <= at < year.size { mixes_of(year[..at]) + mixes_of(year[at + 1..]) } else { mixes_of(year) }
+// Whether the shop would have the share if the month `odd` were as it was the year before, and the
+// month `left_out` were left out. Either may change nothing: `odd` may have no year before, and
+// `left_out` may be past the last.
+pub spec fn has_share_but_for(year: [Month], odd: Int, left_out: Int, percent: Int) -> Bool {
+  month = year.get(odd) else return false
+  usual = month.year_before else month.mix
+  dropped = if left_out == odd { some(usual) } else { year.get(left_out)?.mix }
+  eligible = year.sum(it => it.mix.eligible_cents) - month.mix.eligible_cents + usual.eligible_cents
+  total = year.sum(it => it.mix.total_cents) - month.mix.total_cents + usual.total_cents
+  kept = total - (dropped?.total_cents else 0)
+  kept > 0 and 100 * (eligible - (dropped?.eligible_cents else 0)) >= percent * kept
 }
 
-pub proof fn leaving_out_subtracts(year: Year, at: Int) {
-  require 0 <= at < year.size
-
-  claim all_but(year, at).sum(mix => mix.eligible_cents)
-    == year.sum(it => it.mix.eligible_cents) - year[at].mix.eligible_cents
-  claim all_but(year, at).sum(mix => mix.total_cents)
-    == year.sum(it => it.mix.total_cents) - year[at].mix.total_cents
-}
-
-// Whether the shop would have had the share if that month were left out, or had been as it was the
-// year before.
-pub spec fn is_to_blame(year: [Month], at: Int, percent: Int) -> Bool {
-  has_share(all_but(year, at), percent)
-    or (year.get(at)?.year_before is some(usual)
-      and has_share(all_but(year, at) + [usual], percent))
+pub spec fn is_excused(year: [Month], percent: Int) -> Bool {
+  any odd in 0..year.size {
+    any left_out in 0..=year.size { has_share_but_for(year, odd, left_out, percent) }
+  }
 }
 
 // After a change of trade, a shop may be shut for a refit. This many months with no sales end it.
@@ -86,21 +84,18 @@ pub fn next_standing(
     and start.months_until(last.month) < 11
 
   // One unusual month can't end an established shop's acceptance, however large or small it is.
-  claim every at in 0..year.size {
-    if previous.is_established() and is_to_blame(year, at, policy.minimum_percent) {
-      result.is_established()
-    }
+  claim if previous.is_established() and is_excused(year, policy.minimum_percent) {
+    result.is_established()
   }
 
   claim if year.is_empty() or is_refit { result == previous }
   claim if not year.is_empty() {
-    // A shop with the minimum share is accepted, and one without it only in a refit, or if one
-    // month is to blame.
+    // A shop with the minimum share is accepted, and one without it only in a refit, or if it's
+    // established and unusual months are to blame.
     result.is_accepted()
       == (has_minimum
         or is_refit
-        or (previous.is_established()
-          and any at in 0..year.size { is_to_blame(year, at, policy.minimum_percent) }))
+        or (previous.is_established() and is_excused(year, policy.minimum_percent)))
   }
 
   // Full acceptance is for just the established shops that have the full share.
@@ -121,7 +116,7 @@ pub fn next_standing(
   whole = share_of(year)
   if not whole.reaches(policy.minimum_percent) {
     if previous is :pending | :refused { return :refused }
-    is_spared = previous.is_established() and has_unusual_month(year, policy.minimum_percent)
+    is_spared = previous.is_established() and has_unusual_months(year, policy.minimum_percent)
     return if is_spared { :eligible_only } else { :ended }
   }
 
@@ -153,18 +148,42 @@ pub proof fn one_changed_month_ends_no_shop(
   claim if next_standing(previous, usual, served, is_new_trade, policy).is_established() {
     next_standing(previous, changed, served, is_new_trade, policy).is_established()
   }
+
+  minimum = policy.minimum_percent
+  prove changed.sum(it => it.mix.eligible_cents) - changed[at].mix.eligible_cents
+    == usual.sum(it => it.mix.eligible_cents) - usual[at].mix.eligible_cents
+  prove changed.sum(it => it.mix.total_cents) - changed[at].mix.total_cents
+    == usual.sum(it => it.mix.total_cents) - usual[at].mix.total_cents
+
+  // Whichever month the usual year has to leave out, the changed one can still leave out.
+  prove every left_out in 0..=usual.size {
+    if has_share_but_for(usual, at, left_out, minimum) {
+      has_share_but_for(changed, at, left_out, minimum)
+        or has_share_but_for(changed, left_out, left_out, minimum)
+        or has_share(mixes_of(changed), minimum)
+    }
+  }
+
+  prove if has_share(mixes_of(usual), minimum) { has_share_but_for(usual, at, usual.size, minimum) }
+  prove if is_excused(usual, minimum) {
+    any left_out in 0..=usual.size { has_share_but_for(usual, at, left_out, minimum) }
+  }
 }
 
 // A month can sink a shop by what it sold, as with a wine fair, or by what it didn't, as when a
 // seaside shop is shut in August. Leaving it out excuses the first, and last year's the second.
-fn has_unusual_month(year: Year, percent: Percent) -> Bool {
-  claim result == any at in 0..year.size { is_to_blame(year, at, percent) }
+// A shop may need both, since a fair that comes every year can only be left out.
+fn has_unusual_months(year: Year, percent: Percent) -> Bool {
+  claim result == is_excused(year, percent)
 
   whole = share_of(year)
-  for month in year {
+  for odd, month in year {
     others = whole.minus(month.mix)
-    if others.reaches(percent) { return true }
-    if month.year_before is some(usual) and others.plus(usual).reaches(percent) { return true }
+    as_before = others.plus(month.year_before else month.mix)
+    if others.reaches(percent) or as_before.reaches(percent) { return true }
+    for left_out, other in year {
+      if left_out != odd and as_before.minus(other.mix).reaches(percent) { return true }
+    }
   }
 
   false
