@@ -106,7 +106,6 @@ pub proof fn blame_carries_over(books: Books, year: Year, percent: Percent) {
   } by {
     if year.find_where(it => books.number(it.month) == odd) is some(at) {
       out = year.find_where(it => books.number(it.month) == left_out) else year.size
-      prove books.has_month(year[at])
       prove if out < year.size {
         books.has_month(year[out])
       } else {
