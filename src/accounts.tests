@@ -219,3 +219,53 @@ test "a new password is refused just when it would be on joining" {
     expect (try_log_in(name, password).status() == 200) == is_allowed
   })
 }
+
+fn try_join(name: Str) -> Reply {
+  joining = json.object().put("name", name).put("password", "her own password")
+  scenarios.anonymous().post("/join", joining.finish())
+}
+
+test "nobody joins with an @ in their name" {
+  name = each("ann@boulangerie.fr", "ann@", "@ann")
+  with_server(() => {
+    form = "name={name.percent_encode()}&password=her+own+password"
+    for reply in [try_join(name), scenarios.anonymous().post("/join", form, :form)] {
+      expect reply.status() == 400 and reply.text_at("error") == "bad_name"
+      expect reply.text_at("message").contains("@")
+    }
+
+    expect try_log_in(name, "her own password").status() == 401
+  })
+}
+
+fn expect_can_be_given_all(name: Str) {
+  root = scenes.log_in("root")
+  shop = json.object()
+    .put("owner", name)
+    .put("name", "Au Bon Pain")
+    .put("siret", "73282932000074")
+    .put("trade", "bakery")
+  registered = root.post("/shops", shop.finish())
+  expect registered.status() == 201
+  bought = scenes.sell_to(root, registered.text_at("id"), name, 1)
+  expect give(root, name.percent_encode(), "processor").status() == 204
+  expect reset(root, name.percent_encode(), "her new password").status() == 204
+
+  login = try_log_in(name, "her new password")
+  expect roles[login.int_at("role")] == "processor"
+  expect scenarios.as_user("ann").with_login(login).get("/shops/{bought}").status() == 200
+}
+
+test "a member whose name has a dot is given a shop, a role and a password" {
+  with_server(() => {
+    expect try_join("ann.fr").status() == 200
+    expect_can_be_given_all("ann.fr")
+  })
+}
+
+test "ADMIN_NAME may have an @, and its member can log in" {
+  with_server(() => {
+    chief = new_member("bo@network.fr", "chief")
+    expect chief.put("/categories/bread", `{"class":"eligible"}`).status() == 200
+  })
+}
