@@ -269,3 +269,25 @@ test "ADMIN_NAME may have an @, and its member can log in" {
     expect chief.put("/categories/bread", `{"class":"eligible"}`).status() == 200
   })
 }
+
+// Each of these means something in an address, a path, a query or JSON, or has another spelling.
+const name_parts: List<Char> = "a@./\\%?#;:+&\" *É\u{301}İß＠．".char_list()
+
+type NamePart = Int where 0 <= it < name_parts.size
+
+test "every name that joining accepts can be given a shop, a role and a password" (
+  start: Text,
+  parts: [NamePart?; 3],
+) {
+  set_time_limit(120s)
+  name = start + parts.filter_map(part => "{name_parts[try part]}").join("")
+  with_server(() => {
+    reply = try_join(name)
+    if reply.status() == 200 {
+      expect_can_be_given_all(name)
+    } else {
+      expect reply.text_at("error")
+        == if name.lower_ascii() == "root" { "taken" } else { "bad_name" }
+    }
+  })
+}
