@@ -24,6 +24,7 @@ None.
 14. Only processors and administrators cancel payments, and only administrators cancel one that's over
     seven days old.
 15. Cancelling a payment changes no other payment.
+16. Every name that joining accepts can be given a shop, a role and a password.
 
 ## Other rules
 ### Sales
@@ -120,6 +121,8 @@ None.
 ### Accounts
 - The roles are `owner`, `processor`, `admin` and `chief`, and each can do all that those before it
   can. A new role applies at once, to the tokens that the member already has.
+- A member who joined with an `@` in their name, when that was allowed, can still log in. They can't
+  be given a shop, a role or a password, so they have to join again under another name.
 - Only `ADMIN_NAME` adds a chief, and only under a name that's new. Administrators in data from
   before there were chiefs stay `admin`, even the one that it added.
 - A chief can't be locked out. No route changes a chief's role or sets their password, and a new

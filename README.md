@@ -123,6 +123,9 @@ start the server once with a new `ADMIN_NAME`. A `?` marks what may be left out.
 
 ¹ Sent in pages. Pass `limit`, and the last page's `next` as `from`.
 
+Nobody checks email addresses, so joining with an `@` in the name gets 400 `bad_name`. `ADMIN_NAME` may
+have one.
+
 Whoever sets a member's password can sign in as them, until they change it. So have them change it
 before they're given a higher role.
 
@@ -241,7 +244,8 @@ administrators cancel payments is checked on every write too.
 - Who may read what is tested by trying each route as each kind of caller. src/privacy.tests also
   changes a shop's sales or payments, and expects no reply to another owner to differ.
 - Each role tries to change the role and the password of each other role. That a new password ends
-  the earlier tokens, and meets the rules for joining, is tested.
+  the earlier tokens, and meets the rules for joining, is tested. So is that a random name that joining
+  accepts can be given a shop, a role and a password.
 - Lists, races, and recovery from crashes and disk faults are tested. test/run.stet sends the built
   server its largest summaries and baskets, and 5,000 payments. test/statements.stet has it issue
   statements for 100,000 payments, which one move takes to another shop and another brings back. It

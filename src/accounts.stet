@@ -24,6 +24,14 @@ pub fn add_routes(edit router: http.Router<Text>) {
 
 // server/members limits the rate of these two itself.
 fn join(_: Anyone<NoLimit>, request: Request) -> Response {
+  // server/members would take the name for an unconfirmed address, and find nobody by it.
+  if members.login_in(request, "name").name.has('@') {
+    fail error.bad_request(
+      "a name can't have an @, since this service doesn't check email addresses",
+      code: "bad_name",
+    )
+  }
+
   members.sign_up_by_name(request, database)
 }
 

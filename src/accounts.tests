@@ -221,20 +221,20 @@ test "a new password is refused just when it would be on joining" {
 }
 
 fn try_join(name: Str) -> Reply {
-  joining = json.object().put("name", name).put("password", "her own password")
+  joining = json.object().put("name", name).put("password", "{name}'s password")
   scenarios.anonymous().post("/join", joining.finish())
 }
 
 test "nobody joins with an @ in their name" {
   name = each("ann@boulangerie.fr", "ann@", "@ann")
   with_server(() => {
-    form = "name={name.percent_encode()}&password=her+own+password"
+    form = "name={name.percent_encode()}&password={name.percent_encode()}'s+password"
     for reply in [try_join(name), scenarios.anonymous().post("/join", form, :form)] {
       expect reply.status() == 400 and reply.text_at("error") == "bad_name"
       expect reply.text_at("message").contains("@")
     }
 
-    expect try_log_in(name, "her own password").status() == 401
+    expect try_log_in(name, "{name}'s password").status() == 401
   })
 }
 
@@ -249,9 +249,9 @@ fn expect_can_be_given_all(name: Str) {
   expect registered.status() == 201
   bought = scenes.sell_to(root, registered.text_at("id"), name, 1)
   expect give(root, name.percent_encode(), "processor").status() == 204
-  expect reset(root, name.percent_encode(), "her new password").status() == 204
+  expect reset(root, name.percent_encode(), "{name}'s new password").status() == 204
 
-  login = try_log_in(name, "her new password")
+  login = try_log_in(name, "{name}'s new password")
   expect roles[login.int_at("role")] == "processor"
   expect scenarios.as_user("ann").with_login(login).get("/shops/{bought}").status() == 200
 }
