@@ -53,7 +53,7 @@ pub fn timed<E>(name: Str, work: fn() fails E) {
 
 pub fn log_in() -> web.Client {
   url = settings.url("URL") else panic("URL isn't set")
-  var api = web.Client { site: web.site(url) }
+  var api = web.Client { site: web.site(url), timeout: 30m }
   login = json.object().put("name", "root").put("password", password).finish()
   api.auth = web.bearer_from_secret(post(api, "/login", login).at("token").text(), url)
   api
