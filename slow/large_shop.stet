@@ -1,31 +1,33 @@
 // A check of the built server, on statements for a shop whose ten terminals take 2,000,000 payments
-// in one month. slow/run.sh runs it.
+// in one month. Each kind of line comes in that number, while other payments go on. slow/run.sh
+// runs it.
+import exec
 import json
 import tasks
+import web
 import /src/calendar
 import /test/support/built { log_in, post, put, start, stop, timed }
-import /test/support/settling { issue, save_shops }
+import /test/support/settling { issue, save_shops, sum_of_lines }
 
 const terminals = 10
 const payers = 100
 const payments_each = 20_000
+const total = 1_900_000_000
+
+fn move_all(api: web.Client, shop: Str?, at: Moment) {
+  move = json.object().put("shop", shop).put("at", at).finish()
+  for n in 0..terminals { _ = post(api, "/terminals/TILL-{n}/moves", move) }
+}
 
 fn main() {
-  first = calendar.shift(calendar.month_at(Clock.now()), -4)
+  first = calendar.shift(calendar.month_at(Clock.now()), -5)
   shop = "a".repeat(32)
   save_shops([shop], first)
-  server = start()
+  var server = start()
   api = log_in()
 
   at = calendar.start_of(first) + 48h
-  for n in 0..terminals {
-    _ = post(
-      api,
-      "/terminals/TILL-{n}/moves",
-      json.object().put("shop", shop).put("at", at).finish(),
-    )
-  }
-
+  move_all(api, shop, at)
   timed("{payers * payments_each} payments", () => {
     _ = tasks.map_index(
       payers,
@@ -36,7 +38,20 @@ fn main() {
     )
   })
 
-  issue(api, shop, first, [1_900_000_000, 0, 1_900_000_000, 0])
+  issue(api, shop, first, [total, 0, total, 0])
   issue(api, shop, calendar.shift(first, 1), [0, 0, 0, 0])
+  move_all(api, none, at)
+  issue(api, shop, calendar.shift(first, 2), [0, -total, 0, total])
+  move_all(api, shop, at)
+  issue(api, shop, calendar.shift(first, 3), [0, total, 0, 0])
+
+  // The shop now has 6,000,000 lines behind it, and they're really on the disk.
+  _ = exec.stop(server, :kill, 0s)
+  server = start()
+  issue(api, shop, calendar.shift(first, 4), [0, 0, 0, 0])
+  timed("listing the first statement's lines", () => {
+    if sum_of_lines(api, shop, first) != total { panic("a line is lost") }
+  })
+
   stop(server)
 }

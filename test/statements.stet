@@ -4,27 +4,14 @@
 import exec
 import json
 import tasks
-import time { YearMonth }
-import web
 import /src/calendar
 import ./support/built { delete, get, log_in, post, put, start, stop, timed }
-import ./support/settling { issue, save_shops }
+import ./support/settling { issue, save_shops, sum_of_lines }
 
 const payers = 100
 const payments_each = 1_000
 const cents = 100_000_000_000
 const total = payers * payments_each * cents
-
-fn sum_of_lines(api: web.Client, shop: Str, month: YearMonth) -> Int {
-  var sum = 0, cursor: Text? = ""
-  while cursor is some(from) {
-    page = get(api, "/shops/{shop}/statements/{month.text()}/lines?limit=200&from={from}")
-    for line in page.at("items").items() { sum += line.at("cents").int() }
-    cursor = page.at("next").opt_text()
-  }
-
-  sum
-}
 
 fn reference(payer: Int, i: Int) -> Text { "{payer}-{i}".pad_end(100, 'x') }
 

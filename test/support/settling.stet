@@ -63,20 +63,43 @@ pub fn save_shops(ids: [Text], month: YearMonth) {
 // Issues a statement while another terminal goes on taking payments.
 pub fn issue(api: web.Client, shop: Str, month: YearMonth, expected: [Int]) {
   timed("issuing a statement with {expected}", () => {
-    (issued, _) = tasks.all(
+    issued = tasks.cancel_when(
       () => put(api, "/shops/{shop}/statements/{month.text()}", ""),
-      () => {
-        _ = tasks.sleep(100ms)
-        timed("  a read meanwhile", () => { _ = get(api, "/trades") })
-        payment = json.object().put("at", Clock.now()).put("cents", 950).finish()
-        timed("  a payment meanwhile", () => {
-          _ = put(api, "/terminals/T2/payments/{shop}-{month.text()}", payment)
-        })
-      },
+      () => keep_paying(api),
     )
 
     amounts =
       ["payments", "adjustments", "payable", "debt"].map(it => issued.at("{it}_cents").int())
     if amounts != expected { panic("the statement has the wrong amounts") }
   })
+}
+
+// Reads and pays ten times a second, until it's canceled.
+fn keep_paying(api: web.Client) {
+  var slowest = 0s
+  while tasks.sleep(100ms) is not :canceled {
+    (began, now) = (Clock.monotonic(), Clock.now())
+    tasks.uncanceled(1m, () => {
+      _ = get(api, "/trades")
+      payment = json.object().put("at", now).put("cents", 950).finish()
+      _ = put(api, "/terminals/T2/payments/{now.micros()}", payment)
+    }) catch _ {
+      panic("a read or a payment failed during a statement")
+    }
+
+    slowest = max(slowest, Clock.monotonic() - began)
+  }
+
+  Console.print("  the slowest read and payment meanwhile: {slowest.ms()} ms")
+}
+
+pub fn sum_of_lines(api: web.Client, shop: Str, month: YearMonth) -> Int {
+  var sum = 0, cursor: Text? = ""
+  while cursor is some(from) {
+    page = get(api, "/shops/{shop}/statements/{month.text()}/lines?limit=200&from={from}")
+    for line in page.at("items").items() { sum += line.at("cents").int() }
+    cursor = page.at("next").opt_text()
+  }
+
+  sum
 }
