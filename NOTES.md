@@ -106,6 +106,8 @@ None.
 - A statement may be issued for any month that's over in Paris, even one before the shop opened or
   after it closed. Months may be skipped, but one before the shop's latest statement gets 409
   `month_out_of_turn`.
+- A statement goes by what was saved at its `issued_at`, which is the moment that rule 11 is about. It
+  appears, whole, once all its lines are saved.
 - A month that's already issued gets 200 and the same statement, even if the server's clock has been
   set back to before that month's end.
 - A statement's period runs from the end of the month of the shop's previous statement to the end of

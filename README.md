@@ -81,9 +81,18 @@ Those two amounts, less the previous statement's `debt_cents`, give `payable_cen
 they're negative. A debt stays with its shop. Go on issuing statements for a shop that has closed, since
 a late report can still change what it's owed.
 
-Issuing reads all of the shop's payments, and other writes wait for it, including new payments. That
-takes one or two seconds for 100,000 payments, and grows in proportion. So issue one statement at a
-time, outside meal times.
+Issuing reads all the payments and lines that the shop has ever had, and only memory limits how many.
+Other requests go on meanwhile, but other statements wait their turn. A statement goes by what was
+saved at its `issued_at`, and whatever is reported while it's being saved goes in the next one. As
+measured on four cores, with short serial numbers and references:
+
+| For a million payments | Time | Peak memory | `STET_MEMORY` that's enough |
+|-|-|-|-|
+| The statement that credits them | 7 s | 320 MB | 512M |
+| Each later statement | 4 s | 420 MB | 768M |
+
+Both grow in proportion, so have the client wait that long. If memory runs out, the request gets 500
+and nothing is issued. Raise `STET_MEMORY`, and send it again.
 
 ## Routes
 
@@ -233,7 +242,9 @@ Which role may change each table is checked on every write, and so is that nobod
 high as their own. The accounts library checks on every edit of another member that their role is
 lower than the caller's, and the compiler forbids its opt-out. The compiler lets only the review's
 module and the shop's own call the function that sets a standing. That only processors and
-administrators cancel payments is checked on every write too.
+administrators cancel payments is checked on every write too. A statement's lines are saved ahead of
+it, and each issue checks that it has the right number, and that no other statement came between. That
+lines whose statement was never issued are neither shown nor counted is tested through crashes.
 
 - src/years.tests takes the server through years of random summaries, corrections, rule changes,
   sales, moves, payments, cancellations and statements, and compares its answers and refusals with a
@@ -250,3 +261,5 @@ administrators cancel payments is checked on every write too.
   server its largest summaries and baskets, and 5,000 payments. test/statements.stet has it issue
   statements for 100,000 payments, which one move takes to another shop and another brings back. It
   then cancels them all.
+- slow/run.sh takes a few minutes, so the gate leaves it out. It has 2,000,000 payments credited, taken
+  back and credited again, while other payments go on.

@@ -40,12 +40,9 @@ pub fn main() {
   port = settings.port("PORT") else 8080
   http_config = http.Config { max_body: 65_536, staff_role: Role.admin.rank }
 
-  // A statement is saved in one change, however many lines it has.
-  store_options = saved_state.Options { max_change_bytes: system.no_limit }
-
   // Check the settings first, since opening the data may upgrade it, and that can't be undone.
   http_config.validate(host)
-  with saved_state.Store = saved_state_disk.open(database, store_options) {
+  with saved_state.Store = saved_state_disk.open(database) {
     members.add_admin_from_env("ADMIN_NAME", "ADMIN_PASSWORD", database, access.chief_rank)
     cores.each(config.core_count(port), _ => {
       http.serve(

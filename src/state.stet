@@ -58,7 +58,8 @@ pub StatementIndexes is store.Indexes<StatementKey, Statement> {
   fn add_keys(edit self, key: StatementKey, _statement: Statement) { @month.add(key.1) }
 }
 
-// A statement's key, and then the line's position in it.
+// A statement's key, and then the line's position in it. Lines are saved ahead of their statement,
+// and mean nothing without it.
 pub type LineKey = (Text, YearMonth, Int)
 
 pub type State {
@@ -229,13 +230,14 @@ pub State is saved_state.Stored {
 
     proved require kept_payments_are_fixed
 
-    no_new_statement = statements.all_changes(before.statements, (_, _, _) => false)
-    tx.guard_rule("only administrators issue statements", is_admin or no_new_statement)
+    same_statements = statements.all_changes(before.statements, (_, _, _) => false)
+      and statement_lines.all_changes(before.statement_lines, (_, _, _) => false)
+    tx.guard_rule("only administrators issue statements", is_admin or same_statements)
 
-    // A line is only written in the change that issues its statement.
+    // A line is only written or removed until its statement is issued.
     statements_are_fixed = statements.all_old_rows(before.statements, _ => false)
-      and statement_lines.all_changes(before.statement_lines, ((id, month, _), was, _) => {
-        was is none and statements.has((id, month)) and not before.statements.has((id, month))
+      and statement_lines.all_changes(before.statement_lines, ((id, month, _), _, _) => {
+        not before.statements.has((id, month))
       })
 
     kept_statements_are_fixed =

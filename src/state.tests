@@ -276,6 +276,7 @@ fn add_statement(edit state: State, id: Str) {
 
 test "only administrators issue statements" {
   expect needs_admin(state => add_statement(edit state, "bo's"))
+  expect needs_admin(state => state.statement_lines.put(("bo's", january, 0), sample_line(200)))
 }
 
 test "an issued statement and its lines never change" {
@@ -286,7 +287,7 @@ test "an issued statement and its lines never change" {
 
   expect not is_allowed(:admin, state => state.statement_lines.remove(("ann's", january, 0)))
 
-  // These rewrite a line, add one, and plant one for a statement that isn't issued yet.
-  key = each(("ann's", january, 0), ("ann's", january, 1), ("bo's", january, 0))
+  // These rewrite a line, and add one.
+  key = each(("ann's", january, 0), ("ann's", january, 1))
   expect not is_allowed(:admin, state => state.statement_lines.put(key, sample_line(200)))
 }

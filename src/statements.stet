@@ -4,6 +4,7 @@ import json { Json }
 import system
 import time { YearMonth }
 import server/http { Request, Response, SignedIn }
+import server/slots
 import server/verbs { Verbs }
 import ./access { Admin, Role }
 import ./paging { Listing, Wanted }
@@ -19,7 +20,7 @@ pub fn add_routes(edit router: http.Router<Text>) {
 
   // This reads all of a shop's payments. A limit would leave a large shop with no way to be paid.
   router.with(http.Options { time_limit: forever, memory: system.no_limit }, group => {
-    group.write("PUT /shops/:id/statements/:month", issue)
+    group.any_cpu(unlimited => unlimited.write("PUT /shops/:id/statements/:month", issue))
   })
 }
 
@@ -49,14 +50,34 @@ fn view(id: Str, month: YearMonth, issued: Statement) -> StatementView {
   }
 }
 
+const lines_per_change = 10_000
+
+// The store drops a change that keeps other writers waiting for long. So the statement is drafted
+// in a read, its lines are saved in batches, and a last change issues it.
 fn issue(admin: Admin, request: Request, id: Str, month: YearMonth) -> Response {
-  database.write(request, admin, (state, tx) => {
-    if state.statements.get((id, month)) is some(earlier) {
-      return http.json_of(200, view(id, month, earlier))
+  one_at_a_time(() => {
+    now = Moment.from_ms(Clock.now().ms())  // Saved times are in whole milliseconds.
+    drafted = database.read(request, state => settlement.draft(state, id, month, now))
+    if drafted is some(draft) {
+      for start in 0..draft.positions() by lines_per_change {
+        end = min(start + lines_per_change, draft.positions())
+        database.change(admin, (state, _) => draft.save_lines(edit state, start, end))
+      }
     }
 
-    http.json_of(201, view(id, month, settlement.issue(edit state, id, month, tx.now)))
+    database.write(request, admin, (state, _) => {
+      if drafted is some(draft) { draft.issue(edit state) }
+      issued = state.statements.get((id, month)) else panic("no statement is ever removed")
+      http.json_of(if drafted is none { 200 } else { 201 }, view(id, month, issued))
+    })
   })
+}
+
+// Two drafts for one shop could credit a payment twice, and two for any would take twice the
+// memory.
+fn one_at_a_time(work: fn() -> Response fails error.Error) -> Response {
+  slots.run_when_free("statements", () => 1, forever, work)
+    else fail error.new(503, code: "unavailable")
 }
 
 fn list_for_shop(

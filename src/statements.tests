@@ -361,3 +361,39 @@ test "whatever fails, a statement that races a move is saved whole or not at all
     }
   })
 }
+
+// This runs many times too. Some of its faults come after the lines are saved, and before their
+// statement is.
+test "whatever fails, the lines of a statement that wasn't issued are never shown or counted" {
+  set_time_limit(120s)
+  is_march_skipped = each(false, true)
+  with_town(town => {
+    for day in [10, 11, 12] { _ = town.pay_at("03-{day}T12:00:00", "T1", "p{day}", day) }
+    town.go_to("04-01T12:00:00")
+    _ = simulate(() => town.issue(town.a, "2027-03"))
+
+    // Only a restart settles whether a write that failed was saved.
+    scenarios.start([])
+    is_issued = town.get(town.a, "/2027-03").status() == 200
+    expect town.get(town.a, "/2027-03/lines").status() == if is_issued { 200 } else { 404 }
+
+    town.go_to("05-01T12:00:00")
+    expect cancel(town.admin, "T1", "p10").status() == 204
+    if not is_march_skipped { _ = town.issue(town.a, "2027-03") }
+    expect town.issue(town.a, "2027-04").status() == 201
+
+    left: List<Text> = ["payment T1 p11 11", "payment T1 p12 12"]
+    if is_issued {
+      expect town.lines(town.a, "2027-03") == ["payment T1 p10 10"] + left
+      expect town.lines(town.a, "2027-04") == ["taken_back T1 p10 -10"]
+    } else if is_march_skipped {
+      expect town.lines(town.a, "2027-04") == left
+    } else {
+      expect town.lines(town.a, "2027-03") == left and town.lines(town.a, "2027-04").is_empty()
+    }
+
+    town.go_to("06-01T12:00:00")
+    _ = town.issue(town.a, "2027-05")
+    expect town.lines(town.a, "2027-05").is_empty()
+  })
+}
