@@ -247,6 +247,7 @@ pub State is saved_state.Stored {
     // What follows is proved for every route, and never run.
     if not tx.skips_proof {
       proved require every id: Text { keeps_the_past(before, after, id, tx.now) }
+      proved require every id: Text { is_only_corrected(before, after, id) }
       proved require every key: PaymentKey { is_decided_on_arrival(before, after, key) }
       proved require every key: PaymentKey { is_cancelled_alone(before, after, key) }
     }
@@ -313,6 +314,15 @@ spec fn keeps_the_past(before: State, after: State, id: Str, now: Moment) -> Boo
       shop.acceptance_at(moment) == was.acceptance_at(moment)
     }
   }
+}
+
+// Until a shop has reported, it's as if it had been registered or bought with its present trade.
+spec fn is_only_corrected(before: State, after: State, id: Str) -> Bool {
+  was = before.shops.row(id) else return true
+  shop = after.shops.row(id) else return false
+  was.latest_month is not none
+    or shop.trade == was.trade
+    or shop == Shop { ..was, trade: shop.trade }
 }
 
 // A new payment is saved with the decision for its own terminal, time and amounts.
