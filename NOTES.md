@@ -15,7 +15,8 @@ None.
    record one that's over seven days old.
 7. Only administrators set the rules, and an owner sees and reports only their own shops' sales.
 8. What a shop could accept in the past stays as it was, unless it turns out to have closed by then.
-9. A change of trade and a refit never win a shop more than probation.
+9. A change of trade and a refit never win a shop more than probation. Setting the trade of a shop that
+   hasn't reported is a correction, and not a change.
 10. Nobody can change the role or the password of another member whose role is as high as their own.
 11. When a statement is issued, the shop's `payable_cents` so far, less its latest `debt_cents`, equal
     exactly what it's owed for payments up to that month's end. No payment is lost or counted twice.
@@ -59,6 +60,8 @@ None.
   `standing`, but `accepts` nothing until it catches up, and payments made in between stay declined.
 - If the server's clock is set back to before a shop's last change of standing, a new standing
   replaces that one, and takes effect only when the clock has caught up.
+- Until a shop has reported, it's as if it had been registered or bought with its present trade. So no
+  month is left out, and it can earn any standing.
 - A change of trade puts an accepted shop back on probation. Sales before that month no longer count.
 - That shop stays on probation while it reports no sales, as in a refit, and the twelfth such month
   ends it. The month of the change is the first, and none of them counts toward its probation.

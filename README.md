@@ -17,7 +17,8 @@ A shop is judged on the share of eligible food in its last twelve months of sale
 | `closed` | Nothing | It was closed or sold |
 
 A change of trade puts an accepted shop on probation, where it stays while it's shut for a refit. The
-twelfth month with no sales ends it.
+twelfth month with no sales ends it. Until a shop has reported, setting its trade is only a correction,
+so it can still bring its past year.
 
 One unusual month can't end a shop that's past probation. Below the minimum, it keeps eligible items
 if it would reach it with one month taken as it was the year before, or one left out, or both. So a
@@ -226,7 +227,8 @@ each step the request's own values, caller and time, and replies with what it sa
   that month sets when its acceptance lapses. Which month a moment is in, and the date of a month's
   lapse, are only tested.
 - The month that a shop is judged from moves only when its trade changes, to the month of the change.
-  The shop is then not established.
+  The shop is then not established. Setting the trade of a shop that hasn't reported changes nothing
+  else about it.
 - A new shop starts as `pending`. A buyer's shop is always a new one, which opens at the time of the
   sale and is judged from that month.
 - No shop is removed or given another owner, and a closed one never changes.

@@ -113,6 +113,7 @@ pub fn Model.change_trade(edit self, index: Int, trade: Str) {
   edit shop = @shops[index]
   if shop.trade == trade { return }
   shop.trade = trade
+  if shop.reports.is_empty() { return }
   shop.first_month = @month
   shop.probation_from = @month
   if shop.standing is "eligible_only" | "full" { shop.decide(@step, "probation") }

@@ -80,8 +80,10 @@ test "a refit keeps an accepted shop on probation for eleven months, and wins no
     was_accepted = before is "probation" | "eligible_only" | "full"
     become_restaurant(network)
 
-    // The bakery's last months are only reported now.
-    for month in months[shares.size..] { _ = report(ann, shop, "{month}") }
+    // The bakery's last months are only reported now. A pending shop has never been a bakery.
+    if before != "pending" {
+      for month in months[shares.size..] { _ = report(ann, shop, "{month}") }
+    }
 
     for n in 0..shut {
       reply = report_on_time(shop, n, bread: 0)

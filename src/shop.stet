@@ -92,14 +92,16 @@ pub fn Shop.set_status(edit self, now: Moment, status: Status) {
 }
 
 // The old trade's sales say nothing about the new one, so an accepted shop goes back on probation.
+// Until the shop has reported, this is only a correction.
 pub fn Shop.change_trade(edit self, trade: Trade, now: Moment) {
   claim @trade == trade
   claim @standing().is_accepted() == (old self).standing().is_accepted()
-  claim if trade != old @trade { not @standing().is_established() }
+  claim if trade != old @trade and @latest_month is not none { not @standing().is_established() }
   claim @lapses_at() == (old self).lapses_at()
 
   if trade == @trade { return }
   @trade = trade
+  if @latest_month is none { return }
   @judged_from = calendar.month_at(now)
 
   latest = @statuses.entries.last()?.value else return

@@ -289,7 +289,8 @@ inline fn standing_rules(before: State, after: State, edit tx: Tx) {
   proved require kept_lapses_on_time
 
   trade_starts_afresh = all_shop_edits(before, after, (_, was, shop) => {
-    if shop.trade == was.trade { return shop.judged_from == was.judged_from }
+    is_change = shop.trade != was.trade and was.latest_month is not none
+    if not is_change { return shop.judged_from == was.judged_from }
     shop.judged_from == calendar.month_at(tx.now) and not shop.standing().is_established()
   })
 

@@ -237,6 +237,13 @@ test "a shop is judged afresh just when its trade changes" {
   })
 }
 
+test "a shop that hasn't reported isn't judged afresh when its trade is corrected" {
+  corrected = Shop { ..sample_shop("ann"), trade: :grocer }
+  expect is_allowed(:admin, state => state.shops.put("ann's", corrected))
+  afresh = Shop { ..corrected, judged_from: calendar.month_at(edited_at) }
+  expect not is_allowed(:admin, state => state.shops.put("ann's", afresh))
+}
+
 // Returns whether the rules allow a sale that's reported late, with this edit to the buyer's shop.
 fn may_sell(make_edit: fn(edit Shop)) -> Bool {
   at = calendar.start_of(january)
