@@ -1,7 +1,7 @@
 // Which months a shop is judged on, once its trade has been set.
 import json
 import server/scenarios { Reply }
-import ./scenes { report, set_clock, with_network }
+import ./scenes { report, report_on_time, set_clock, with_network }
 
 with scenarios
 
@@ -45,5 +45,52 @@ test "a buyer whose trade is corrected still reports from the month of the sale"
     expect too_old.status() == 409 and too_old.text_at("error") == "month_out_of_turn"
     march = report(bo, shop, "2027-03", bread: 850, wine: 150)
     expect march.status() == 201 and march.text_at("standing") == "probation"
+  })
+}
+
+// An established grocer with a share of 35% becomes a bakery on 30 March, and then reports March.
+fn with_grocer_turned_bakery(scene: fn(Str)) {
+  with_network(network => {
+    shop = new_grocer()
+    for month in ["2026-11", "2026-12", "2027-01", "2027-02"] {
+      _ = report(network.ann, shop, month, bread: 350, wine: 650)
+    }
+
+    expect network.ann.get("/shops/{shop}").text_at("standing") == "eligible_only"
+    set_clock("2027-03-30T12:00:00Z")
+    expect set_trade(shop, "bakery").text_at("standing") == "probation"
+
+    march = report_on_time(shop, 0, bread: 350, wine: 650)
+    expect march.status() == 201 and march.text_at("standing") == "probation"
+    expect march.text_at("lapses_at") == "2027-06-30T22:00:00.000Z"
+    scene(shop)
+  })
+}
+
+test "the month of a change neither ends a shop nor counts toward its probation" {
+  with_grocer_turned_bakery(shop => {
+    for n in 1..=2 {
+      expect report_on_time(shop, n, bread: 0).text_at("standing") == "probation"
+    }
+
+    for n, standing in ["probation", "probation", "full"] {
+      expect report_on_time(shop, 3 + n, bread: 900, wine: 100).text_at("standing") == standing
+    }
+  })
+}
+
+test "the month of a change is the first of a refit's twelve, even if it had sales" {
+  with_grocer_turned_bakery(shop => {
+    for n in 1..11 {
+      expect report_on_time(shop, n, bread: 0).text_at("standing") == "probation"
+    }
+
+    expect report_on_time(shop, 11, bread: 0).text_at("standing") == "ended"
+  })
+}
+
+test "the month after a change is held to the new trade's minimum" {
+  with_grocer_turned_bakery(shop => {
+    expect report_on_time(shop, 1, bread: 350, wine: 650).text_at("standing") == "ended"
   })
 }
