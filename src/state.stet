@@ -248,6 +248,7 @@ pub State is saved_state.Stored {
     if not tx.skips_proof {
       proved require every id: Text { keeps_the_past(before, after, id, tx.now) }
       proved require every id: Text { is_only_corrected(before, after, id) }
+      proved require every id: Text { leaves_old_trades_out(before, after, id, tx.now) }
       proved require every key: PaymentKey { is_decided_on_arrival(before, after, key) }
       proved require every key: PaymentKey { is_cancelled_alone(before, after, key) }
     }
@@ -324,6 +325,16 @@ spec fn is_only_corrected(before: State, after: State, id: Str) -> Bool {
   was.latest_month is not none
     or shop.trade == was.trade
     or shop == Shop { ..was, trade: shop.trade }
+}
+
+// Once a shop has reported, no review counts the month of a change of trade or an earlier one, then
+// or ever after.
+spec fn leaves_old_trades_out(before: State, after: State, id: Str, now: Moment) -> Bool {
+  was = before.shops.row(id) else return true
+  shop = after.shops.row(id) else return false
+  was.latest_month is none
+    or (shop.judged_from >= was.judged_from
+      and (shop.trade == was.trade or shop.judged_from > calendar.month_at(now)))
 }
 
 // A new payment is saved with the decision for its own terminal, time and amounts.

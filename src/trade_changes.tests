@@ -1,7 +1,9 @@
 // Which months a shop is judged on, once its trade has been set.
 import json
+import time { YearMonth }
 import server/scenarios { Reply }
 import ./scenes { report, report_on_time, set_clock, with_network }
+import ./calendar
 
 with scenarios
 
@@ -92,5 +94,50 @@ test "the month of a change is the first of a refit's twelve, even if it had sal
 test "the month after a change is held to the new trade's minimum" {
   with_grocer_turned_bakery(shop => {
     expect report_on_time(shop, 1, bread: 350, wine: 650).text_at("standing") == "ended"
+  })
+}
+
+test "a change of trade under a clock that was set back brings back no month that was left out" {
+  with_grocer_turned_bakery(shop => {
+    set_clock("2027-01-15T12:00:00Z")
+    expect set_trade(shop, "restaurant").text_at("standing") == "probation"
+    expect scenes.log_in("root").post("/shops/{shop}/review", "").text_at("standing") == "probation"
+  })
+}
+
+// A month's bread and wine.
+type Sold = (u8, u8)
+
+// The scene starts 733 hours before April does in Paris.
+type HourOfMarch = Int where 0 <= it < 733
+
+test "whatever the day and the standing, sales up to a change's month make no difference after it" (
+  earlier: [Sold; 3],
+  hour: HourOfMarch,
+  last: [Sold; 2],
+  later: [Sold; 4],
+) {
+  set_time_limit(120s)
+  with_network(network => {
+    (shops, november) = ([network.anns, network.bos], YearMonth { year: 2026, month: 11 })
+    for shop in shops {
+      for n, (bread, wine) in earlier {
+        _ = report(network.admin, shop, "{calendar.shift(november, n)}", bread, wine)
+      }
+    }
+
+    scenarios.move_clock(1h * hour)
+    for shop in shops { _ = set_trade(shop, "restaurant") }
+    set_clock("2027-08-01T12:00:00Z")
+    admin = scenes.log_in("root")
+
+    // Bo's shop is shut in February and March, and is otherwise like Ann's.
+    for n, sold in last[..] + later[..] {
+      month = "{calendar.shift(november, 3 + n)}"
+      shut = if n < last.size { (0, 0) } else { sold }
+      anns = report(admin, network.anns, month, sold.0, sold.1)
+      bos = report(admin, network.bos, month, shut.0, shut.1)
+      expect anns.status() == 201 and anns.text_at("standing") == bos.text_at("standing")
+    }
   })
 }
