@@ -26,6 +26,8 @@ None.
     seven days old.
 15. Cancelling a payment changes no other payment.
 16. Every name that joining accepts can be given a shop, a role and a password.
+17. After a change of trade that isn't just a correction, no review counts sales from that month or
+    before.
 
 ## Other rules
 ### Sales
@@ -62,12 +64,18 @@ None.
   replaces that one, and takes effect only when the clock has caught up.
 - Until a shop has reported, it's as if it had been registered or bought with its present trade. So no
   month is left out, and it can earn any standing.
-- A change of trade puts an accepted shop back on probation. Sales before that month no longer count.
+- A change of trade puts an accepted shop back on probation. Whatever the day and the shop's standing,
+  that month and earlier ones are left out of reviews, and don't count toward probation. They're still
+  reported in turn, and still put off the lapse.
 - That shop stays on probation while it reports no sales, as in a refit, and the twelfth such month
-  ends it. The month of the change is the first, and none of them counts toward its probation.
-  Another change of trade starts the twelve again.
+  ends it. The month of the change is the first, even if it had sales, and none of them counts toward
+  its probation. Another change of trade starts the twelve again.
+- A change of trade never brings back a month that an earlier one left out. If the clock has been set
+  back to before the month of that one, it counts as made in that month.
 - A refit is recognized by the change of trade in the shop's history. So it's forgotten if a clock
-  that was set back has a summary of the new trade replace that entry.
+  that was set back has a summary of that month or a later one replace that entry.
+- A change or a correction of trade that an earlier release saved stays as it was: the shop is judged
+  from that very month.
 
 ### Sales of shops, and terminals
 - Only administrators register shops and move terminals.

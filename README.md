@@ -16,9 +16,9 @@ A shop is judged on the share of eligible food in its last twelve months of sale
 | `ended` | Nothing | It was accepted, and fell below the minimum |
 | `closed` | Nothing | It was closed or sold |
 
-A change of trade puts an accepted shop on probation, where it stays while it's shut for a refit. The
-twelfth month with no sales ends it. Until a shop has reported, setting its trade is only a correction,
-so it can still bring its past year.
+A change of trade puts an accepted shop on probation, and it's judged from the next month. It stays on
+probation while it's shut for a refit, and the twelfth month ends it, counting the month of the change.
+Until a shop has reported, setting its trade is only a correction, so it can still bring its past year.
 
 One unusual month can't end a shop that's past probation. Below the minimum, it keeps eligible items
 if it would reach it with one month taken as it was the year before, or one left out, or both. So a
@@ -166,14 +166,15 @@ each step the request's own values, caller and time, and replies with what it sa
 - The eligible part of a summary or a basket is exactly its lines that a rule calls eligible, and
   its total is all of its lines. Matching a line's spelling to a rule's is only tested.
 - A review uses exactly the shop's own saved months, from the twelve up to its latest, and its own
-  trade's thresholds. Once its trade changes, earlier months don't count, even as the year before.
+  trade's thresholds. Once its trade changes, that month and earlier ones don't count, even as the
+  year before.
 - The standing that a review works out is the one that's saved. That a review follows each summary,
   and that its standing takes effect at once, are only tested.
 - An established shop stays established if it would have the minimum with one month taken as it was
   the year before, or one left out, or both.
-- A shop that a change of trade put on probation, and that has reported no sales since, stays on it
-  through eleven months. From the twelfth it needs the minimum. Telling that a change of trade began
-  its probation is only tested.
+- A shop that a change of trade put on probation, and that has reported no sales since that month, stays
+  on it through eleven months. From the twelfth it needs the minimum. Telling that a change of trade
+  began its probation, and that the month of the change is the first of them, are only tested.
 - Apart from those two cases, a review with months to judge accepts just the shops that have the
   minimum. It gives full acceptance only with the full share.
 - If a shop's sales repeat each year and a review would keep it established, it still does when any one
@@ -226,9 +227,9 @@ each step the request's own values, caller and time, and replies with what it sa
 - A shop's latest month moves only to the next one, once that's over and its summary is saved. Only
   that month sets when its acceptance lapses. Which month a moment is in, and the date of a month's
   lapse, are only tested.
-- The month that a shop is judged from moves only when its trade changes, to the month of the change.
-  The shop is then not established. Setting the trade of a shop that hasn't reported changes nothing
-  else about it.
+- The month that a shop is judged from moves only when its trade changes, to the month after the
+  change, and never back. The shop is then not established. Setting the trade of a shop that hasn't
+  reported changes nothing else about it.
 - A new shop starts as `pending`. A buyer's shop is always a new one, which opens at the time of the
   sale and is judged from that month.
 - No shop is removed or given another owner, and a closed one never changes.

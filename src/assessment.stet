@@ -81,8 +81,8 @@ spec fn has_passed_probation(state: State, id: Str) -> Bool {
     and books.months_with_sales(since) >= policy.probation_months
 }
 
-// Whether a change of trade put the shop on probation, and it has since reported no sales, for
-// fewer than twelve months.
+// Whether a change of trade put the shop on probation, and it has since reported no sales that
+// count, and fewer than twelve months, of which the month of the change is the first.
 spec fn is_in_refit(state: State, id: Str) -> Bool {
   shop = state.shops.row(id) else return false
   latest = shop.latest_month else return false

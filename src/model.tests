@@ -80,12 +80,14 @@ pub fn Model.review(edit self, index: Int) {
   })
 
   served = shop.reports.keys().count(month => {
-    month >= shop.probation_from and shop.reports.get(month) != Sold { bread: 0, buns: 0, wine: 0 }
+    month >= shop.probation_from
+      and month >= shop.first_month
+      and shop.reports.get(month) != Sold { bread: 0, buns: 0, wine: 0 }
   })
 
   is_refit = shop.is_trying_new_trade
     and served == 0
-    and shop.reports.keys().count(month => month >= shop.first_month) < 12
+    and shop.reports.keys().count(month => month >= shop.probation_from) < 12
 
   standing: Text = if year.is_empty() or is_refit {
     shop.standing
@@ -114,7 +116,7 @@ pub fn Model.change_trade(edit self, index: Int, trade: Str) {
   if shop.trade == trade { return }
   shop.trade = trade
   if shop.reports.is_empty() { return }
-  shop.first_month = @month
+  shop.first_month = @month + 1
   shop.probation_from = @month
   if shop.standing is "eligible_only" | "full" { shop.decide(@step, "probation") }
   shop.is_trying_new_trade = shop.standing == "probation"

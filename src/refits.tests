@@ -21,10 +21,13 @@ fn with_full_bakery_turned_restaurant(scene: fn(Str)) {
 
 test "a refit leaves a shop on probation, and serves none of it" {
   with_full_bakery_turned_restaurant(shop => {
-    shut = report_on_time(shop, 0, bread: 0)
-    expect shut.text_at("standing") == "probation" and shut.text_at("accepts") == "eligible_items"
+    for n in 0..2 {
+      shut = report_on_time(shop, n, bread: 0)
+      expect shut.text_at("standing") == "probation" and shut.text_at("accepts") == "eligible_items"
+    }
+
     for n, standing in ["probation", "probation", "full"] {
-      expect report_on_time(shop, n + 1, bread: 100).text_at("standing") == standing
+      expect report_on_time(shop, n + 2, bread: 100).text_at("standing") == standing
     }
   })
 }
@@ -106,12 +109,13 @@ test "a refit keeps an accepted shop on probation for eleven months, and wins no
 test "after corrections, a refit is waited for only if the change of trade's probation still runs" {
   with_full_bakery_turned_restaurant(shop => {
     was_ended = each(false, true)
-    first = report_on_time(shop, 0, bread: 40, wine: if was_ended { 60 } else { 0 })
+    _ = report_on_time(shop, 0, bread: 0)
+    first = report_on_time(shop, 1, bread: 40, wine: if was_ended { 60 } else { 0 })
     expect first.text_at("standing") == if was_ended { "ended" } else { "probation" }
 
     admin = log_in("root")
-    expect report(admin, shop, "2027-03").text_at("standing") == "probation"
-    expect report(admin, shop, "2027-03", bread: 0).text_at("standing")
+    expect report(admin, shop, "2027-04").text_at("standing") == "probation"
+    expect report(admin, shop, "2027-04", bread: 0).text_at("standing")
       == if was_ended { "ended" } else { "probation" }
   })
 }

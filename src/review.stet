@@ -21,7 +21,7 @@ pub Policy is Json
 pub type Standing =
   | pending               // It has no sales to be judged on.
   | refused               // It has never reached the minimum.
-  | probation(YearMonth)  // This is the first month that counts toward it.
+  | probation(YearMonth)  // It began in this month.
   | eligible_only
   | full
   | ended  // It was accepted once.
@@ -63,7 +63,8 @@ pub spec fn is_excused(year: [Month], percent: Int) -> Bool {
   }
 }
 
-// After a change of trade, a shop may be shut for a refit. This many months with no sales end it.
+// After a change of trade, a shop may be shut for a refit. This many months end it, counting the
+// month of the change.
 const refit_limit = 12
 
 // `served` is how many months of its probation the shop has behind it, which may span many years.

@@ -102,11 +102,15 @@ pub fn Shop.change_trade(edit self, trade: Trade, now: Moment) {
   if trade == @trade { return }
   @trade = trade
   if @latest_month is none { return }
-  @judged_from = calendar.month_at(now)
+
+  // A summary can't be split, so the whole month is left out. So is all that an earlier change left
+  // out, even if the clock has been set back since.
+  @judged_from = max(@judged_from, calendar.shift(calendar.month_at(now), 1))
+  month_of_change = calendar.shift(@judged_from, -1)
 
   latest = @statuses.entries.last()?.value else return
   if latest.standing.is_accepted() {
-    @set_status(now, Status { ..latest, standing: :probation(@judged_from) })
+    @set_status(now, Status { ..latest, standing: :probation(month_of_change) })
   }
 }
 

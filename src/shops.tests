@@ -120,11 +120,14 @@ test "a shop that changes its trade is judged afresh, on its new sales alone" {
     changed = admin.put("/shops/{shop}/trade", `{"trade":"grocer"}`)
     expect changed.text_at("standing") == "probation" and changed.text_at("trade") == "grocer"
 
-    move_clock(day * 62)
+    move_clock(day * 92)
     ann = log_in("ann")
-    expect report(ann, shop, "2027-02", bread: 1_000_000).text_at("standing") == "probation"
-    expect report(ann, shop, "2027-03", bread: 30, wine: 70).text_at("standing") == "probation"
-    expect report(ann, shop, "2027-04", bread: 0, wine: 1).text_at("standing") == "ended"
+    for month in ["2027-02", "2027-03"] {
+      expect report(ann, shop, month, bread: 1_000_000).text_at("standing") == "probation"
+    }
+
+    expect report(ann, shop, "2027-04", bread: 30, wine: 70).text_at("standing") == "probation"
+    expect report(ann, shop, "2027-05", bread: 0, wine: 1).text_at("standing") == "ended"
   })
 }
 

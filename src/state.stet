@@ -292,7 +292,8 @@ inline fn standing_rules(before: State, after: State, edit tx: Tx) {
   trade_starts_afresh = all_shop_edits(before, after, (_, was, shop) => {
     is_change = shop.trade != was.trade and was.latest_month is not none
     if not is_change { return shop.judged_from == was.judged_from }
-    shop.judged_from == calendar.month_at(tx.now) and not shop.standing().is_established()
+    next_month = calendar.shift(calendar.month_at(tx.now), 1)
+    shop.judged_from == max(was.judged_from, next_month) and not shop.standing().is_established()
   })
 
   kept_trade_starts_afresh =

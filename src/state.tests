@@ -228,7 +228,7 @@ test "a shop is judged afresh just when its trade changes" {
   expect not may_edit_shop(shop => shop.judged_from = calendar.month_at(edited_at))
   expect not may_edit_shop(shop => {
     shop.change_trade(:grocer, edited_at)
-    shop.judged_from = january
+    shop.judged_from = each(january, calendar.month_at(edited_at))
   })
 
   expect not may_edit_shop(shop => {
