@@ -136,6 +136,9 @@ start the server once with a new `ADMIN_NAME`. A `?` marks what may be left out.
 Nobody checks email addresses, so joining with an `@` in the name gets 400 `bad_name`. `ADMIN_NAME` may
 have one.
 
+A member keeps 20 tokens. Another login ends the least recently used one, so a processor's terminals
+shouldn't each sign in.
+
 Whoever sets a member's password can sign in as them, until they change it. So have them change it
 before they're given a higher role.
 
@@ -144,7 +147,12 @@ that account only to appoint and remove administrators.
 
 A payment gets 201 even if it's declined. Its `decision.verdict` is `approved`, `no_shop`,
 `shop_not_accepted` or `over_eligible_amount`. If a move, a sale or a closure that's reported later
-changes that decision, `revised` has the new one.
+changes that decision, `revised` has the new one. A review can also revise a payment that's dated ahead
+of the server's clock, if it changes what the shop accepts before that time comes.
+
+A reference can't have a slash. A line of a basket or a summary can't be negative or have a blank
+category, so net a discount against its item, and leave out a category that isn't known. Each of those
+gets 400, even at a `full` shop, and nothing is recorded.
 
 A processor has seven days (168 hours) to send a payment, and then gets 409 `too_late`. The
 terminal's clock is trusted within those days. So for a week after a move or a sale, a payment that's

@@ -291,3 +291,14 @@ test "every name that joining accepts can be given a shop, a role and a password
     }
   })
 }
+
+test "a member keeps 20 tokens" {
+  with_server(() => {
+    tokens = List.filled_by(21, i => {
+      scenarios.wait(1s)
+      if i == 0 { sign_up("ann") } else { scenes.log_in("ann") }
+    })
+
+    expect not is_signed_in(tokens[0]) and tokens[1..].all(token => is_signed_in(token))
+  })
+}

@@ -360,3 +360,31 @@ test "cancelled payments take no room on a page" {
     expect references(last) == ["p2"] and last.json_at("next") == "null"
   })
 }
+
+test "a reference with a slash, a negative line or a blank category is refused, even at a full shop" {
+  with_network(network => {
+    (bank, at) = (network.bank, "2027-03-01T09:04:00Z")
+    grant_full(network.ann, network.anns)
+    _ = place(network.admin, "T1", network.anns)
+    expect pay(bank, "T1", "2027%2F001", at).status() == 400
+    for line in [`{"category":"discount","cents":-1}`, `{"category":" ","cents":1}`] {
+      body = `{"at":"AT","cents":950,"lines":[LINE]}`.replace("AT", at).replace("LINE", line)
+      expect bank.put("/terminals/T1/payments/p1", body).status() == 400
+    }
+
+    expect bank.get("/terminals/T1/payments").int_at("items.size") == 0
+  })
+}
+
+test "a review revises a payment that's dated ahead of the server's clock" {
+  with_network(network => {
+    grant_full(network.ann, network.anns)
+    _ = place(network.admin, "T1", network.anns)
+    early = pay(network.bank, "T1", "p1", "2027-03-01T09:04:00Z")
+    expect early.text_at("decision.verdict") == "approved"
+
+    _ = report(network.ann, network.anns, "2027-02", bread: 0, wine: 100)
+    expect network.bank.get("/terminals/T1/payments").text_at("items.0.revised.verdict")
+      == "over_eligible_amount"
+  })
+}
