@@ -148,6 +148,22 @@ test "a payment needs a processor, an amount and a time that has nearly come" {
   })
 }
 
+test "a payment may be dated five minutes ahead, and its reference is checked before its time" {
+  with_network(network => {
+    (bank, now) = (network.bank, stop_clock(network.admin))
+    expect pay(bank, "T1", "p1", time.format(now + 5m)).status() == 201
+    for sender in [bank, network.admin] {
+      early = pay(sender, "T1", "p2", time.format(now + 5m + 1ms))
+      expect early.status() == 400 and early.text_at("field") == "at"
+    }
+
+    for at in [now + 1h, now - day * 8] {
+      taken = pay(bank, "T1", "p1", time.format(at))
+      expect taken.status() == 409 and taken.text_at("error") == "reference_taken"
+    }
+  })
+}
+
 test "a payment that's sent twice at once is recorded once" {
   with_network(network => {
     statuses = simulate(only: [], () => {

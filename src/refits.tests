@@ -1,7 +1,7 @@
 // A shop that has no sales after its change of trade, as when it's shut for a refit.
 import time { YearMonth }
 import server/scenarios
-import ./scenes { Network, log_in, report, report_on_time, set_clock, with_network }
+import ./scenes { Network, column, log_in, report, report_on_time, set_clock, with_network }
 
 with scenarios
 
@@ -10,12 +10,28 @@ fn become_restaurant(network: Network) {
   expect network.admin.put("/shops/{network.anns}/trade", `{"trade":"restaurant"}`).status() == 200
 }
 
+// Ann's bakery reports November to February, a minute apart, and becomes a restaurant on 2 March.
 fn with_full_bakery_turned_restaurant(scene: fn(Str)) {
   with_network(network => {
-    scenes.grant_full(network.ann, network.anns)
-    _ = report(network.ann, network.anns, "2027-02")
+    for month in ["2026-11", "2026-12", "2027-01", "2027-02"] {
+      scenarios.move_clock(1m)
+      _ = report(network.ann, network.anns, month)
+    }
+
+    expect network.ann.get("/shops/{network.anns}").text_at("standing") == "full"
     become_restaurant(network)
     scene(network.anns)
+  })
+}
+
+test "a change of trade is in the shop's history, and only the next summary puts off its lapse" {
+  with_full_bakery_turned_restaurant(shop => {
+    _ = report_on_time(shop, 0, bread: 0)
+    history = log_in("ann").get("/shops/{shop}/history")
+    expect column(history, "standing")
+      == ["probation", "probation", "full", "full", "probation", "probation"]
+    expect column(history, "lapses_at")[3..]
+      == ["2027-05-31T22:00:00.000Z", "2027-05-31T22:00:00.000Z", "2027-06-30T22:00:00.000Z"]
   })
 }
 
@@ -39,6 +55,22 @@ test "the twelfth month with no sales ends a refit" {
     }
 
     expect report_on_time(shop, 11, bread: 0).text_at("standing") == "ended"
+  })
+}
+
+test "another change of trade starts a refit's twelve months again" {
+  with_full_bakery_turned_restaurant(shop => {
+    for n in 0..16 {
+      // Month 5 is August 2027.
+      if n == 5 {
+        set_clock("2027-08-15T12:00:00Z")
+        expect log_in("root").put("/shops/{shop}/trade", `{"trade":"grocer"}`).status() == 200
+      }
+
+      expect report_on_time(shop, n, bread: 0).text_at("standing") == "probation"
+    }
+
+    expect report_on_time(shop, 16, bread: 0).text_at("standing") == "ended"
   })
 }
 

@@ -30,6 +30,21 @@ test "an owner can page through the categories that haven't been withdrawn" {
   })
 }
 
+test "a page has 50 items, unless another limit from 1 to 200 is asked for" {
+  with_server(() => {
+    admin = log_in("root")
+    for n in 0..51 { _ = admin.put("/categories/food{n}", eligible) }
+
+    first = admin.get("/categories")
+    expect first.int_at("items.size") == 50 and first.json_at("next") != "null"
+    all = admin.get("/categories?limit=200")
+    expect all.int_at("items.size") == 51 and all.json_at("next") == "null"
+    for limit in [0, 201] {
+      expect admin.get("/categories?limit={limit}").status() == 400
+    }
+  })
+}
+
 test "an administrator sets one trade's thresholds" {
   with_server(() => {
     (admin, ann) = (log_in("root"), sign_up("ann"))

@@ -114,3 +114,8 @@ pub fn sell_to(admin: TestClient, shop: Str, buyer: Str, number: Int, at: Str? =
 pub fn amounts(statement: Reply) -> List<Int> {
   ["payments", "adjustments", "payable", "debt"].map(name => statement.int_at("{name}_cents"))
 }
+
+// One field of each item in a list.
+pub fn column(listing: Reply, field: Str) -> List<Text> {
+  List.filled_by(listing.int_at("items.size"), i => listing.text_at("items.{i}.{field}"))
+}

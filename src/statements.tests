@@ -1,7 +1,7 @@
 import tasks
 import server/scenarios { Reply, TestClient }
 import ./scenes {
-  amounts, cancel, log_in, new_bakery, pay, place, report, set_clock, sign_up, with_network,
+  amounts, cancel, column, log_in, new_bakery, pay, place, report, set_clock, sign_up, with_network,
 }
 
 with scenarios
@@ -99,10 +99,6 @@ test "a shop isn't owed what its terminal took while it was lent out" {
 }
 
 fn Town.get(self, shop: Str, rest: Str) -> Reply { @admin.get("/shops/{shop}/statements{rest}") }
-
-fn column(listing: Reply, field: Str) -> List<Text> {
-  List.filled_by(listing.int_at("items.size"), i => listing.text_at("items.{i}.{field}"))
-}
 
 fn Town.lines(self, shop: Str, month: Str) -> List<Text> {
   listing = @get(shop, "/{month}/lines")
@@ -232,12 +228,12 @@ test "a payment that's cancelled after its statement is taken back by the next, 
   })
 }
 
-// Reads a list one item at a time.
-fn paged(client: TestClient, path: Str, field: Str) -> List<Text> {
+// Reads one field of a whole list, in pages of this size.
+fn paged(client: TestClient, path: Str, field: Str, limit: Int = 1) -> List<Text> {
   var items = List<Text>(), from = ""
   loop {
-    page = client.get("{path}?limit=1&from={from}")
-    expect page.int_at("items.size") == 1
+    page = client.get("{path}?limit={limit}&from={from}")
+    expect 1 <= page.int_at("items.size") <= limit
     items.append(column(page, field))
     if page.json_at("next") == "null" { return items }
     from = page.text_at("next")
@@ -265,6 +261,19 @@ test "all three lists come in pages" {
     expect paged(town.admin, "{path}/2027-03/lines", "reference") == ["b", "c", "a", "d"]
     expect paged(town.admin, "/statements/2027-03", "shop") == [town.a, town.b, town.c]
     expect town.admin.get("/statements/2027-01").int_at("items.size") == 0
+  })
+}
+
+test "a statement with one line more than a batch has them all" {
+  set_time_limit(120s)
+  with_town(town => {
+    town.go_to("03-10T12:00:00")
+    for n in 0..10_001 { _ = pay(town.bank, "T1", "p{n}", utc("03-10T11:00:00"), 100) }
+    town.go_to("04-01T12:00:00")
+    march = town.issue(town.a, "2027-03")
+    expect march.status() == 201 and amounts(march) == [1_000_100, 0, 1_000_100, 0]
+    lines = "/shops/{town.a}/statements/2027-03/lines"
+    expect paged(town.admin, lines, "reference", limit: 200).size == 10_001
   })
 }
 
@@ -312,6 +321,17 @@ test "statements that race each other and a late payment count each payment once
     issued = town.get(town.a, "")
     expect issued.int_at("items.size") == if statuses[1] == 201 { 3 } else { 2 }
     expect column(issued, "payable_cents").sum(it => it.to_int() else panic("a number")) == 1_300
+  })
+}
+
+test "two shops' statements that are asked for at once are both issued" {
+  with_town(town => {
+    _ = town.pay_at("03-10T12:00:00", "T1", "p1", 400)
+    _ = town.pay_at("03-10T13:00:00", "T4", "p1", 700)
+    town.go_to("04-01T12:00:00")
+    shops = [town.a, town.c]
+    replies = simulate(only: [], () => tasks.map_index(2, i => town.issue(shops[i], "2027-03")))
+    expect replies.map(it => (it.status(), it.int_at("payable_cents"))) == [(201, 400), (201, 700)]
   })
 }
 

@@ -3,7 +3,12 @@ import json
 import time { YearMonth }
 import server/scenarios { Reply }
 import ./scenes { report, report_on_time, set_clock, with_network }
+import ./assessment { reassess }
 import ./calendar
+import ./review { Standing }
+import ./sales { Cents, Line }
+import ./shop { Shop, Status }
+import ./state { State, Summary }
 
 with scenarios
 
@@ -140,4 +145,74 @@ test "whatever the day and the standing, sales up to a change's month make no di
       expect anns.status() == 201 and anns.text_at("standing") == bos.text_at("standing")
     }
   })
+}
+
+test "a buyer is judged from the month of the sale, even if the seller changed trade in it" {
+  with_network(network => {
+    scenes.grant_full(network.ann, network.anns)
+    _ = report(network.ann, network.anns, "2027-02")
+    set_clock("2027-03-05T12:00:00Z")
+    _ = set_trade(network.anns, "restaurant")
+    set_clock("2027-03-10T12:00:00Z")
+    bought = scenes.sell_to(network.admin, network.anns, "ann", 3)
+
+    shown = network.ann.get("/shops/{bought}")
+    expect shown.text_at("standing") == "pending" and shown.text_at("trade") == "restaurant"
+    for n, standing in ["probation", "probation", "full"] {
+      expect report_on_time(bought, n, bread: 100).text_at("standing") == standing
+    }
+  })
+}
+
+const march_2027 = YearMonth { year: 2027, month: 3 }
+
+// Saves a shop's next month and reviews it, as its route does, without a server.
+fn save_month(edit state: State, month: YearMonth, bread: Cents, now: Moment) -> Standing {
+  _ = state.shops.update("ann's", it => it.latest_month = month)
+  state.summaries.put(("ann's", month), Summary {
+    lines: [Line { category: "bread", cents: bread }],
+  })
+
+  reassess(edit state, "ann's", now).standing()
+}
+
+// The standings of a `full` bakery that reports these months from March on, after an earlier
+// release saved its change of trade on 2 March. That release had it judged from March itself.
+fn standings_after_old_change(breads: [Cents]) -> List<Standing> {
+  (opened_at, november) = (calendar.start_of(march_2027), calendar.shift(march_2027, -4))
+  var state = State {}
+  state.categories.put("bread", :eligible)
+  state.shops.put("ann's", Shop {
+    owner_id: "ann",
+    name: "Au Bon Pain",
+    siret: "73282932000074",
+    trade: :bakery,
+    opened_at,
+    judged_from: calendar.shift(march_2027, -12),
+  })
+
+  for n in 0..4 {
+    _ = save_month(edit state, calendar.shift(november, n), 100, opened_at + 1m * n)
+  }
+
+  var shop = Shop { ..state.known_shop("ann's"), trade: :restaurant, judged_from: march_2027 }
+  expect shop.standing() == :full
+  lapses_at = shop.lapses_at() else panic("it has reported")
+  shop.set_status(opened_at + 36h, Status { standing: :probation(march_2027), lapses_at })
+  state.shops.put("ann's", shop)
+
+  List.filled_by(breads.size, n => {
+    month = calendar.shift(march_2027, n)
+    save_month(edit state, month, breads[n], calendar.end_of(month) + 12h)
+  })
+}
+
+test "after a change of trade that an earlier release saved, its own month counts" {
+  expect standings_after_old_change([100, 100, 100])
+    == [:probation(march_2027), :probation(march_2027), :full]
+}
+
+test "after a change of trade that an earlier release saved, the twelfth month ends a refit" {
+  expect standings_after_old_change(List.filled(12, Cents(0)))
+    == List.filled(11, Standing.probation(march_2027)) + [:ended]
 }
