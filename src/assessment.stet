@@ -1,6 +1,6 @@
 // Reviews a shop on its saved summaries. This gathers the months, and review.stet decides.
 import time { YearMonth }
-import ./books { Books, blame_carries_over }
+import ./books { Books, excuse_carries_over }
 import ./calendar
 import ./review { Month, Standing, Year }
 import ./sales { Mix }
@@ -29,7 +29,7 @@ pub fn reassess(edit state: State, id: Str, now: Moment) -> Shop {
   latest = shop.latest_month else return shop
   policy = state.policies.of(shop.trade)
   year = year_of(state, id, shop.judged_from, latest)
-  proof blame_carries_over(
+  proof excuse_carries_over(
     Books { state, id, first: shop.judged_from, latest },
     year,
     policy.minimum_percent,

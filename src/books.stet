@@ -92,7 +92,7 @@ spec fn reaches(eligible: Int, total: Int, percent: Int) -> Bool {
 }
 
 // Months that excuse a shop in the books also excuse it in the year that's gathered from them.
-pub proof fn blame_carries_over(books: Books, year: Year, percent: Percent) {
+pub proof fn excuse_carries_over(books: Books, year: Year, percent: Percent) {
   require books.has_year(year)
   require year.sum(it => it.mix.eligible_cents) == books.eligible_up_to(12)
   require year.sum(it => it.mix.total_cents) == books.total_up_to(12)

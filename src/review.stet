@@ -57,6 +57,7 @@ pub spec fn has_share_but_for(year: [Month], odd: Int, left_out: Int, percent: I
   kept > 0 and 100 * (eligible - (dropped?.eligible_cents else 0)) >= percent * kept
 }
 
+// Whether unusual months are all that keep the year from this share.
 pub spec fn is_excused(year: [Month], percent: Int) -> Bool {
   any odd in 0..year.size {
     any left_out in 0..=year.size { has_share_but_for(year, odd, left_out, percent) }
@@ -92,7 +93,7 @@ pub fn next_standing(
   claim if year.is_empty() or is_refit { result == previous }
   claim if not year.is_empty() {
     // A shop with the minimum share is accepted, and one without it only in a refit, or if it's
-    // established and unusual months are to blame.
+    // established and excused.
     result.is_accepted()
       == (has_minimum
         or is_refit
@@ -117,8 +118,11 @@ pub fn next_standing(
   whole = share_of(year)
   if not whole.reaches(policy.minimum_percent) {
     if previous is :pending | :refused { return :refused }
-    is_spared = previous.is_established() and has_unusual_months(year, policy.minimum_percent)
-    return if is_spared { :eligible_only } else { :ended }
+    if previous.is_established() and year.is_excused(policy.minimum_percent) {
+      return :eligible_only
+    }
+
+    return :ended
   }
 
   earned: Standing = if whole.reaches(policy.full_percent) { :full } else { :eligible_only }
@@ -174,15 +178,15 @@ pub proof fn one_changed_month_ends_no_shop(
 // A month can sink a shop by what it sold, as with a wine fair, or by what it didn't, as when a
 // seaside shop is shut in August. Leaving it out excuses the first, and last year's the second.
 // A shop may need both, since a fair that comes every year can only be left out.
-fn has_unusual_months(year: Year, percent: Percent) -> Bool {
-  claim result == is_excused(year, percent)
+fn Year.is_excused(self, percent: Percent) -> Bool {
+  claim result == is_excused(self, percent)
 
-  whole = share_of(year)
-  for odd, month in year {
+  whole = share_of(self)
+  for odd, month in self {
     others = whole.minus(month.mix)
     as_before = others.plus(month.year_before else month.mix)
     if others.reaches(percent) or as_before.reaches(percent) { return true }
-    for left_out, other in year {
+    for left_out, other in self {
       if left_out != odd and as_before.minus(other.mix).reaches(percent) { return true }
     }
   }
