@@ -1,8 +1,8 @@
 // Reviews a shop on its saved summaries. This gathers the months, and review.stet decides.
 import time { YearMonth }
-import ./books { Books, excuse_carries_over }
+import ./books { Books, books_of, excuse_carries_over }
 import ./calendar
-import ./review { Month, Standing, Year }
+import ./review { Month, Year }
 import ./sales { Mix }
 import ./shop { Shop, Status, lapses_after }
 import ./state { State }
@@ -12,31 +12,36 @@ pub fn reassess(edit state: State, id: Str, now: Moment) -> Shop {
   claim state.shops.row(id) == some(result)
   claim (old state).shops.row(id) is some(was)
     and result == Shop { ..was, statuses: result.statuses }
-  claim is_earned(old state, id, result.standing())
-  claim if must_stay_established(old state, id) { result.standing().is_established() }
-  claim if (old state).shops.row(id) is some(was) and not was.standing().is_established() {
-    result.standing().is_established() == has_passed_probation(old state, id)
+  claim if books_of(old state, id) is none {
+    result.standing() == (old state).shops.row(id)?.standing()
   }
 
-  claim if is_in_refit(old state, id) { result.standing() == (old state).shops.row(id)?.standing() }
+  claim if books_of(old state, id) is some(books) { books.has_earned(result.standing()) }
+  claim if books_of(old state, id) is some(books) and books.must_stay_established() {
+    result.standing().is_established()
+  }
+
+  claim if books_of(old state, id) is some(books) and not books.shop.standing().is_established() {
+    result.standing().is_established() == books.has_passed_probation()
+  }
+
+  claim if books_of(old state, id) is some(books) and books.is_in_refit() {
+    result.standing() == books.shop.standing()
+  }
 
   // Nothing else keeps a shop on probation without the minimum.
-  claim if result.standing() is :probation(_) and lacks_minimum(old state, id) {
-    is_in_refit(old state, id)
+  claim if books_of(old state, id) is some(books) and books.lacks_minimum() {
+    result.standing() is not :probation(_) or books.is_in_refit()
   }
 
   var shop = state.known_shop(id)
   latest = shop.latest_month else return shop
   policy = state.policies.of(shop.trade)
-  year = year_of(state, id, shop.judged_from, latest)
-  proof excuse_carries_over(
-    Books { state, id, first: shop.judged_from, latest },
-    year,
-    policy.minimum_percent,
-  )
+  year = year_of(state, id, shop, latest)
+  proof excuse_carries_over(Books { state, id, shop, latest }, year, policy.minimum_percent)
 
   served = if shop.standing() is :probation(since) {
-    months_with_sales(state, id, shop.judged_from, since, latest)
+    months_with_sales(state, id, shop, since, latest)
   } else {
     0
   }
@@ -47,64 +52,9 @@ pub fn reassess(edit state: State, id: Str, now: Moment) -> Shop {
   shop
 }
 
-// Whether this is the standing that the shop's own latest year earns it, in its own trade.
-spec fn is_earned(state: State, id: Str, standing: Standing) -> Bool {
-  shop = state.shops.row(id) else return false
-  latest = shop.latest_month else return standing == shop.standing()
-  books = Books { state, id, first: shop.judged_from, latest }
-  served = if shop.standing() is :probation(since) { books.months_with_sales(since) } else { 0 }
-  policy = state.policies.of(shop.trade)
-  any year: Year {
-    books.has_year(year)
-      and standing
-        == review.next_standing(shop.standing(), year, served, shop.is_trying_new_trade(), policy)
-  }
-}
-
-// Whether the shop is established, and but for unusual months its saved sales have the minimum.
-spec fn must_stay_established(state: State, id: Str) -> Bool {
-  shop = state.shops.row(id) else return false
-  latest = shop.latest_month else return false
-  books = Books { state, id, first: shop.judged_from, latest }
-  minimum = state.policies.of(shop.trade).minimum_percent
-  shop.standing().is_established() and books.is_excused(minimum)
-}
-
-// Whether the shop is on probation, has its trade's minimum, and has had sales in enough months.
-spec fn has_passed_probation(state: State, id: Str) -> Bool {
-  shop = state.shops.row(id) else return false
-  latest = shop.latest_month else return false
-  books = Books { state, id, first: shop.judged_from, latest }
-  policy = state.policies.of(shop.trade)
-  shop.standing() is :probation(since)
-    and books.has_share(policy.minimum_percent)
-    and books.months_with_sales(since) >= policy.probation_months
-}
-
-// Whether a change of trade put the shop on probation, and it has since reported no sales that
-// count, and fewer than twelve months, of which the month of the change is the first.
-spec fn is_in_refit(state: State, id: Str) -> Bool {
-  shop = state.shops.row(id) else return false
-  latest = shop.latest_month else return false
-  books = Books { state, id, first: shop.judged_from, latest }
-  shop.is_trying_new_trade()
-    and shop.standing() is :probation(since)
-    and books.months_with_sales(since) == 0
-    and since.months_until(latest) + 1 < 12
-}
-
-// Whether the shop's latest month counts, and the year up to it lacks its trade's minimum.
-spec fn lacks_minimum(state: State, id: Str) -> Bool {
-  shop = state.shops.row(id) else return false
-  latest = shop.latest_month else return false
-  books = Books { state, id, first: shop.judged_from, latest }
-  books.summary(11) is not none
-    and not books.has_share(state.policies.of(shop.trade).minimum_percent)
-}
-
-// The twelve months up to `latest`, with nothing from before `first`.
-fn year_of(state: State, id: Str, first: YearMonth, latest: YearMonth) -> Year {
-  spec books = Books { state, id, first, latest }
+// Those of the twelve months up to `latest` that the shop is judged on.
+fn year_of(state: State, id: Str, shop: Shop, latest: YearMonth) -> Year {
+  spec books = Books { state, id, shop, latest }
   claim books.has_year(result)
   claim result.sum(it => it.mix.eligible_cents) == books.eligible_up_to(12)
   claim result.sum(it => it.mix.total_cents) == books.total_up_to(12)
@@ -121,8 +71,8 @@ fn year_of(state: State, id: Str, first: YearMonth, latest: YearMonth) -> Year {
     invariant year.sum(it => it.mix.total_cents) == books.total_up_to(done)
 
     month = calendar.shift(latest, done - 11)
-    mix = mix_in(state, id, first, month) else continue
-    year_before = mix_in(state, id, first, calendar.shift(month, -12))
+    mix = mix_in(state, id, shop.judged_from, month) else continue
+    year_before = mix_in(state, id, shop.judged_from, calendar.shift(month, -12))
     year.push(Month { month, mix, year_before })
   }
 
@@ -133,16 +83,16 @@ fn year_of(state: State, id: Str, first: YearMonth, latest: YearMonth) -> Year {
 fn months_with_sales(
   state: State,
   id: Str,
-  first: YearMonth,
+  shop: Shop,
   since: YearMonth,
   latest: YearMonth,
 ) -> Int {
-  claim result == Books { state, id, first, latest }.months_with_sales(since)
+  claim result == Books { state, id, shop, latest }.months_with_sales(since)
 
   var count = 0
   for n in 0..since.months_until(latest) + 1 {
     month = calendar.shift(since, n)
-    if month < first { continue }
+    if month < shop.judged_from { continue }
     summary = state.summaries.get((id, month)) else continue
     if summary.lines.any(line => line.cents > 0) { count += 1 }
   }

@@ -1,12 +1,62 @@
-// What a shop's saved summaries say. Only claims use this, so keep it apart from the code in
-// assessment.stet that they check.
+// What a shop's saved summaries say, and what they earn it. Only claims use this, so keep it apart
+// from the code in assessment.stet that they check.
 import time { YearMonth }
-import ./review { Month, Percent, Year }
+import ./review { Month, Percent, Policy, Standing, Year }
 import ./sales { Mix }
+import ./shop { Shop }
 import ./state { State, Summary }
 
-// One shop's summaries. Those before `first` are from another trade, and don't count.
-pub data Books { state: State, id: Text, first: YearMonth, latest: YearMonth }
+// One shop's summaries. Those before its `judged_from` are from another trade, and don't count.
+pub data Books { state: State, id: Text, shop: Shop, latest: YearMonth }
+
+// Returns none for a shop that hasn't reported.
+pub spec fn books_of(state: State, id: Str) -> Books? {
+  shop = try state.shops.row(id)
+  Books { state, id, shop, latest: try shop.latest_month }
+}
+
+spec fn Books.policy(self) -> Policy { @state.policies.of(@shop.trade) }
+
+// Whether this is the standing that the shop's own latest year earns it, in its own trade.
+pub spec fn Books.has_earned(self, standing: Standing) -> Bool {
+  served = if @shop.standing() is :probation(since) { @months_with_sales(since) } else { 0 }
+  any year: Year {
+    @has_year(year)
+      and standing == review.next_standing(
+        @shop.standing(),
+        year,
+        served,
+        @shop.is_trying_new_trade(),
+        @policy(),
+      )
+  }
+}
+
+// Whether the shop is established, and but for unusual months its saved sales have the minimum.
+pub spec fn Books.must_stay_established(self) -> Bool {
+  @shop.standing().is_established() and @is_excused(@policy().minimum_percent)
+}
+
+// Whether the shop is on probation, has its trade's minimum, and has had sales in enough months.
+pub spec fn Books.has_passed_probation(self) -> Bool {
+  @shop.standing() is :probation(since)
+    and @has_share(@policy().minimum_percent)
+    and @months_with_sales(since) >= @policy().probation_months
+}
+
+// Whether a change of trade put the shop on probation, and it has since reported no sales that
+// count, and fewer than twelve months, of which the month of the change is the first.
+pub spec fn Books.is_in_refit(self) -> Bool {
+  @shop.is_trying_new_trade()
+    and @shop.standing() is :probation(since)
+    and @months_with_sales(since) == 0
+    and since.months_until(@latest) + 1 < 12
+}
+
+// Whether the shop's latest month counts, and the year up to it lacks its trade's minimum.
+pub spec fn Books.lacks_minimum(self) -> Bool {
+  @summary(11) is not none and not @has_share(@policy().minimum_percent)
+}
 
 // The latest year's months are numbered 0 to 11, and those of the year before -12 to -1.
 pub spec fn Books.number(self, month: YearMonth) -> Int { 11 - month.months_until(@latest) }
@@ -14,7 +64,7 @@ pub spec fn Books.number(self, month: YearMonth) -> Int { 11 - month.months_unti
 pub spec fn Books.summary(self, n: Int) -> Summary? {
   if not -12 <= n < 12 { return none }
   month = try @latest.plus_months(n - 11)
-  if month >= @first { @state.summaries.row((@id, month)) } else { none }
+  if month >= @shop.judged_from { @state.summaries.row((@id, month)) } else { none }
 }
 
 pub spec fn Books.eligible(self, n: Int) -> Int {
@@ -57,7 +107,7 @@ pub spec fn Books.total_up_to(self, end: Int) -> Int { range_list(0, end).sum(n 
 
 // Whether the latest year would have this share if the month `odd` were as it was the year before,
 // where that counts, and the month `left_out` were left out. 12 leaves none out.
-pub spec fn Books.has_share_but_for(self, odd: Int, left_out: Int, percent: Int) -> Bool {
+spec fn Books.has_share_but_for(self, odd: Int, left_out: Int, percent: Int) -> Bool {
   usual = if @summary(odd - 12) is none { odd } else { odd - 12 }
   dropped = if left_out == odd { usual } else { left_out }
   eligible = @eligible_up_to(12) - @eligible(odd) + @eligible(usual) - @eligible(dropped)
@@ -71,7 +121,7 @@ pub spec fn Books.is_excused(self, percent: Int) -> Bool {
   }
 }
 
-pub spec fn Books.has_share(self, percent: Int) -> Bool {
+spec fn Books.has_share(self, percent: Int) -> Bool {
   reaches(@eligible_up_to(12), @total_up_to(12), percent)
 }
 
@@ -82,7 +132,7 @@ pub spec fn Books.months_with_sales(self, since: YearMonth) -> Int {
 
 spec fn Books.had_sales(self, month: YearMonth?) -> Bool {
   month is some(it)
-    and it >= @first
+    and it >= @shop.judged_from
     and @state.summaries.row((@id, it)) is some(summary)
     and sales.total_of(summary.lines) > 0
 }
