@@ -2,9 +2,9 @@
 import time { YearMonth }
 import ./books { Books, books_of, excuse_carries_over }
 import ./calendar
-import ./review { Month, Year }
+import ./review { Month, Stage, Year }
 import ./sales { Mix }
-import ./shop { Shop, Status, lapses_after }
+import ./shop { Probation, Shop, Status, lapses_after }
 import ./state { State }
 
 // Reviews a saved shop under the rules as they are now, and saves what comes of it.
@@ -40,16 +40,20 @@ pub fn reassess(edit state: State, id: Str, now: Moment) -> Shop {
   year = year_of(state, id, shop, latest)
   proof excuse_carries_over(Books { state, id, shop, latest }, year, policy.minimum_percent)
 
-  served = if shop.standing() is :probation(since) {
-    months_with_sales(state, id, shop, since, latest)
-  } else {
-    0
-  }
-
-  standing = review.next_standing(shop.standing(), year, served, shop.is_trying_new_trade(), policy)
+  standing = review.next_standing(stage_of(state, id, shop, latest), year, policy)
   shop.set_status(now, Status { standing, lapses_at: lapses_after(latest) })
   state.shops.put(id, shop)
   shop
+}
+
+fn stage_of(state: State, id: Str, shop: Shop, latest: YearMonth) -> Stage {
+  claim result == Books { state, id, shop, latest }.stage()
+  claim result.standing() == shop.standing()
+
+  :probation(began) = shop.standing() else return :off_probation(shop.standing())
+  months_served = months_with_sales(state, id, shop, began, latest)
+  is_for_new_trade = shop.is_on_probation_for_new_trade()
+  Stage.on_probation(Probation { began, is_for_new_trade, months_served })
 }
 
 // Those of the twelve months up to `latest` that the shop is judged on.
@@ -71,8 +75,8 @@ fn year_of(state: State, id: Str, shop: Shop, latest: YearMonth) -> Year {
     invariant year.sum(it => it.mix.total_cents) == books.total_up_to(done)
 
     month = calendar.shift(latest, done - 11)
-    mix = mix_in(state, id, shop.judged_from, month) else continue
-    year_before = mix_in(state, id, shop.judged_from, calendar.shift(month, -12))
+    mix = mix_in(state, id, shop, month) else continue
+    year_before = mix_in(state, id, shop, calendar.shift(month, -12))
     year.push(Month { month, mix, year_before })
   }
 
@@ -92,7 +96,7 @@ fn months_with_sales(
   var count = 0
   for n in 0..since.months_until(latest) + 1 {
     month = calendar.shift(since, n)
-    if month < shop.judged_from { continue }
+    if not shop.is_judged_on(month) { continue }
     summary = state.summaries.get((id, month)) else continue
     if summary.lines.any(line => line.cents > 0) { count += 1 }
   }
@@ -100,8 +104,8 @@ fn months_with_sales(
   count
 }
 
-fn mix_in(state: State, id: Str, first: YearMonth, month: YearMonth) -> Mix? {
-  if month < first { return none }
+fn mix_in(state: State, id: Str, shop: Shop, month: YearMonth) -> Mix? {
+  if not shop.is_judged_on(month) { return none }
   summary = try state.summaries.get((id, month))
   sales.mix_of(summary.lines, state.categories)
 }

@@ -1,9 +1,9 @@
 // What a shop's saved summaries say, and what they earn it. Only claims use this, so keep it apart
 // from the code in assessment.stet that they check.
 import time { YearMonth }
-import ./review { Month, Percent, Policy, Standing, Year }
+import ./review { Month, Percent, Policy, Stage, Standing, Year }
 import ./sales { Mix }
-import ./shop { Shop }
+import ./shop { Probation, Shop }
 import ./state { State, Summary }
 
 // One shop's summaries. Those before its `judged_from` are from another trade, and don't count.
@@ -17,18 +17,19 @@ pub spec fn books_of(state: State, id: Str) -> Books? {
 
 spec fn Books.policy(self) -> Policy { @state.policies.of(@shop.trade) }
 
+pub spec fn Books.stage(self) -> Stage {
+  :probation(began) = @shop.standing() else return :off_probation(@shop.standing())
+  Stage.on_probation(Probation {
+    began,
+    is_for_new_trade: @shop.is_on_probation_for_new_trade(),
+    months_served: @months_with_sales(began),
+  })
+}
+
 // Whether this is the standing that the shop's own latest year earns it, in its own trade.
 pub spec fn Books.has_earned(self, standing: Standing) -> Bool {
-  served = if @shop.standing() is :probation(since) { @months_with_sales(since) } else { 0 }
   any year: Year {
-    @has_year(year)
-      and standing == review.next_standing(
-        @shop.standing(),
-        year,
-        served,
-        @shop.is_trying_new_trade(),
-        @policy(),
-      )
+    @has_year(year) and standing == review.next_standing(@stage(), year, @policy())
   }
 }
 
@@ -47,7 +48,7 @@ pub spec fn Books.has_passed_probation(self) -> Bool {
 // Whether a change of trade put the shop on probation, and it has since reported no sales that
 // count, and fewer than twelve months, of which the month of the change is the first.
 pub spec fn Books.is_in_refit(self) -> Bool {
-  @shop.is_trying_new_trade()
+  @shop.is_on_probation_for_new_trade()
     and @shop.standing() is :probation(since)
     and @months_with_sales(since) == 0
     and since.months_until(@latest) + 1 < 12

@@ -3,6 +3,7 @@
 import json { Json }
 import time { YearMonth }
 import ./sales { Mix }
+import ./shop { Probation }
 
 pub type Percent = Int where 1 <= it <= 100
 
@@ -21,7 +22,7 @@ pub Policy is Json
 pub type Standing =
   | pending               // It has no sales to be judged on.
   | refused               // It has never reached the minimum.
-  | probation(YearMonth)  // It began in this month.
+  | probation(YearMonth)  // This is `Probation.began`, in probation.stet.
   | eligible_only
   | full
   | ended  // It was accepted once.
@@ -29,6 +30,18 @@ pub type Standing =
 pub fn Standing.is_established(self) -> Bool { self is :eligible_only | :full }
 
 pub fn Standing.is_accepted(self) -> Bool { self is :probation(_) | :eligible_only | :full }
+
+pub type OffProbation = Standing where it is not :probation(_)
+
+// A shop's standing as a review starts from it, which on probation includes how far it has come.
+pub type Stage = on_probation(Probation) | off_probation(OffProbation)
+
+pub fn Stage.standing(self) -> Standing {
+  match self {
+    :on_probation(probation) => :probation(probation.began)
+    :off_probation(standing) => standing
+  }
+}
 
 // `year_before` is the same month of the previous year, which shows what's usual for the season.
 pub data Month { month: YearMonth, mix: Mix, year_before: Mix? = none }
@@ -64,56 +77,45 @@ pub spec fn is_excused(year: [Month], percent: Int) -> Bool {
   }
 }
 
-// After a change of trade, a shop may be shut for a refit. This many months end it, counting the
-// month of the change.
-const refit_limit = 12
-
-// `served` is how many months of its probation the shop has behind it, which may span many years.
-// `is_new_trade` says that a change of trade began that probation.
-pub fn next_standing(
-  previous: Standing,
-  year: Year,
-  served: Int,
-  is_new_trade: Bool,
-  policy: Policy,
-) -> Standing {
+pub fn next_standing(stage: Stage, year: Year, policy: Policy) -> Standing {
+  spec was = stage.standing()
   spec has_minimum = has_share(mixes_of(year), policy.minimum_percent)
   spec has_full = has_share(mixes_of(year), policy.full_percent)
-  spec is_refit = is_new_trade
-    and served == 0
-    and previous is :probation(start)
+  spec is_refit = stage is :on_probation(shut)
+    and shut.is_for_new_trade
+    and shut.months_served == 0
     and year.last() is some(last)
-    and start.months_until(last.month) < 11
+    and shut.began.months_until(last.month) < 11
 
   // One unusual month can't end an established shop's acceptance, however large or small it is.
-  claim if previous.is_established() and is_excused(year, policy.minimum_percent) {
+  claim if was.is_established() and is_excused(year, policy.minimum_percent) {
     result.is_established()
   }
 
-  claim if year.is_empty() or is_refit { result == previous }
+  claim if year.is_empty() or is_refit { result == was }
   claim if not year.is_empty() {
     // A shop with the minimum share is accepted, and one without it only in a refit, or if it's
     // established and excused.
     result.is_accepted()
       == (has_minimum
         or is_refit
-        or (previous.is_established() and is_excused(year, policy.minimum_percent)))
+        or (was.is_established() and is_excused(year, policy.minimum_percent)))
   }
 
   // Full acceptance is for just the established shops that have the full share.
   claim if not year.is_empty() { (result == :full) == (result.is_established() and has_full) }
 
   // The only way to become established is to serve the whole probation.
-  claim if not previous.is_established() {
+  claim if not was.is_established() {
     result.is_established()
-      == (has_minimum and previous is :probation(_) and served >= policy.probation_months)
+      == (has_minimum
+        and stage is :on_probation(it)
+        and it.months_served >= policy.probation_months)
   }
 
+  previous = stage.standing()
   latest = year.last() else return previous
-  if is_new_trade and served == 0 and previous is :probation(since) {
-    months_shut = since.months_until(latest.month) + 1
-    if months_shut < refit_limit { return previous }
-  }
+  if stage is :on_probation(probation) and probation.is_in_refit(latest.month) { return previous }
 
   whole = share_of(year)
   if not whole.reaches(policy.minimum_percent) {
@@ -126,32 +128,31 @@ pub fn next_standing(
   }
 
   earned: Standing = if whole.reaches(policy.full_percent) { :full } else { :eligible_only }
-  match previous {
-    :pending | :refused | :ended => :probation(latest.month)
-    :probation(_) => if served >= policy.probation_months { earned } else { previous }
-    :eligible_only | :full => earned
+  match stage {
+    :off_probation(_) => if previous.is_established() { earned } else { :probation(latest.month) }
+    :on_probation(probation) => {
+      if probation.months_served >= policy.probation_months { earned } else { previous }
+    }
   }
 }
 
 // A shop's sales repeat each year, and keep it established. If one month is changed, a review sees
 // it either in the year or as a month of the year before, and the shop is still established.
 pub proof fn one_changed_month_ends_no_shop(
-  previous: Standing,
+  stage: Stage,
   usual: Year,
   changed: Year,
   at: Int,
-  served: Int,
-  is_new_trade: Bool,
   policy: Policy,
 ) {
-  require previous.is_established()
+  require stage.standing().is_established()
   require every month in usual { month.year_before is none or month.year_before == month.mix }
   require 0 <= at < usual.size and changed.size == usual.size
   require changed[..at] == usual[..at] and changed[at + 1..] == usual[at + 1..]
   require changed[at].year_before == usual[at].mix or changed[at].mix == usual[at].mix
 
-  claim if next_standing(previous, usual, served, is_new_trade, policy).is_established() {
-    next_standing(previous, changed, served, is_new_trade, policy).is_established()
+  claim if next_standing(stage, usual, policy).is_established() {
+    next_standing(stage, changed, policy).is_established()
   }
 
   minimum = policy.minimum_percent

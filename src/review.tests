@@ -7,19 +7,27 @@ fn mix(sold: Sold) -> Mix {
   Mix { eligible_cents: sold.0, unclassified_cents: 0, total_cents: sold.0 + sold.1 }
 }
 
+// `served_since` counts the months with sales from a given one on.
+fn stage_of(
+  standing: Standing,
+  is_for_new_trade: Bool,
+  served_since: fn(YearMonth) -> Int,
+) -> Stage {
+  :probation(began) = standing else return :off_probation(standing)
+  Stage.on_probation(Probation { began, is_for_new_trade, months_served: served_since(began) })
+}
+
 // Reviews a new shop after each of these months, and returns its standings.
 fn standings(history: [Sold]) -> List<Standing> {
   var year = List<Month>(), standing = Standing.pending, all = List<Standing>()
   for at, sold in history {
     year_before = if year.size == 12 { some(year.remove(0).mix) } else { none }
     year.push(Month { month: nth_month(at), mix: mix(sold), year_before })
-    served = if standing is :probation(since) {
-      history[nth_month(0).months_until(since)..=at].count(it => it != (0, 0))
-    } else {
-      0
-    }
+    stage = stage_of(standing, false, began => {
+      history[nth_month(0).months_until(began)..=at].count(it => it != (0, 0))
+    })
 
-    standing = next_standing(standing, year, served, is_new_trade: false, policy: sample_policy)
+    standing = next_standing(stage, year, sample_policy)
     all.push(standing)
   }
 
@@ -102,20 +110,20 @@ test "whatever a shop's seasons are, one odd month never ends its acceptance" (
 test "a second review of the same sales changes nothing" (
   previous: Standing,
   year: Year,
-  is_new_trade: Bool,
+  is_for_new_trade: Bool,
   policy: Policy,
 ) {
   var ordered = copy year
   for at in 0..ordered.size { ordered[at].month = nth_month(at) }
-  once = review_of(previous, ordered, is_new_trade, policy)
-  expect review_of(once, ordered, is_new_trade and once == previous, policy) == once
+  once = review_of(previous, ordered, is_for_new_trade, policy)
+  expect review_of(once, ordered, is_for_new_trade and once == previous, policy) == once
 }
 
 // Reviews a shop that has reported just this year.
-fn review_of(previous: Standing, year: Year, is_new_trade: Bool, policy: Policy) -> Standing {
-  served = year.count(it => {
-    previous is :probation(since) and it.month >= since and it.mix.total_cents > 0
+fn review_of(previous: Standing, year: Year, is_for_new_trade: Bool, policy: Policy) -> Standing {
+  stage = stage_of(previous, is_for_new_trade, began => {
+    year.count(it => it.month >= began and it.mix.total_cents > 0)
   })
 
-  next_standing(previous, year, served, is_new_trade, policy)
+  next_standing(stage, year, policy)
 }

@@ -1,4 +1,6 @@
 // A shop: one branch, under one owner, and what it could accept at each moment.
+part probation
+
 import error
 import json { Json }
 import time { YearMonth }
@@ -31,6 +33,9 @@ pub data Shop {
   predecessor: Text? = none,
   closure: Closure? = none,
 }
+
+// Whether a month's sales count, both in a review and toward probation.
+pub fn Shop.is_judged_on(self, month: YearMonth) -> Bool { month >= @judged_from }
 
 pub fn Shop.is_closed_at(self, moment: Moment) -> Bool {
   claim result == (@closure is some(last) and last.at <= moment)
@@ -89,39 +94,6 @@ pub fn Shop.set_status(edit self, now: Moment, status: Status) {
 
   // The new status has to be the last one, even if the clock has been set back.
   @statuses.set(max(now, latest?.since else now), status)
-}
-
-// The old trade's sales say nothing about the new one, so an accepted shop goes back on probation.
-// Until the shop has reported, this is only a correction.
-pub fn Shop.change_trade(edit self, trade: Trade, now: Moment) {
-  claim @trade == trade
-  claim @standing().is_accepted() == (old self).standing().is_accepted()
-  claim if trade != old @trade and @latest_month is not none { not @standing().is_established() }
-  claim @lapses_at() == (old self).lapses_at()
-
-  if trade == @trade { return }
-  @trade = trade
-  if @latest_month is none { return }
-
-  // A summary can't be split, so the whole month is left out. So is all that an earlier change left
-  // out, even if the clock has been set back since.
-  @judged_from = max(@judged_from, calendar.shift(calendar.month_at(now), 1))
-  month_of_change = calendar.shift(@judged_from, -1)
-
-  latest = @statuses.entries.last()?.value else return
-  if latest.standing.is_accepted() {
-    @set_status(now, Status { ..latest, standing: :probation(month_of_change) })
-  }
-}
-
-// Whether the shop is on a probation that a change of trade began. A review begins one with a month
-// that has been reported. A change of trade begins one ahead of that, so its first lapse is
-// earlier.
-pub fn Shop.is_trying_new_trade(self) -> Bool {
-  :probation(since) = @standing() else return false
-  before = @statuses.entries.find_last_where(entry => entry.value.standing != :probation(since))
-  first = @statuses.entries[(before else -1) + 1].value
-  first.lapses_at < lapses_after(since)
 }
 
 // A month's summary keeps a standing alive for three more months, so one can be late or forgotten.
