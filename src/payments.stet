@@ -9,7 +9,7 @@ import ./paging { Listing, Wanted }
 import ./payment { Amount, Decision, Payment, Reference, Verdict, decide }
 import ./sales { Lines }
 import ./state { CheckedPayment, database, PaymentKey, State }
-import ./terminal { Serial }
+import ./terminal { Serial, time_with }
 
 pub fn add_routes(edit router: http.Router<Text>) {
   router.read("GET /terminals/:serial/payments", list_for_terminal)
@@ -177,7 +177,7 @@ fn list_for_shop(
 ) -> Listing<ShopPaymentView> {
   database.read(request, state => {
     _ = access.shop(state, caller, id)
-    (since, until) = error.found(state.time_with(id, serial))
+    (since, until) = error.found(time_with(state, id, serial))
     Listing(
       page_between<ShopPaymentView>(state, serial, since, until, wanted, (reference, checked) => {
         current = decide(state, serial, checked.payment)

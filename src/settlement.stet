@@ -6,6 +6,7 @@ import ./calendar
 import ./payment { decide }
 import ./state { CheckedPayment, LineKey, State }
 import ./statement { Line, Owed, PaymentId, Statement }
+import ./terminal { terminals_sent_to, time_with }
 
 // A statement that isn't issued yet. `previous` is the month of the one that it follows. An attempt
 // that was cut short may have left lines at the positions before `stale_end`.
@@ -99,10 +100,10 @@ fn owed_to(state: State, id: Str, end: Moment) -> Owed {
   claim every payment, cents in result { is_owed(state, id, payment, cents) }
 
   var owed = Owed()
-  for terminal in state.terminals_sent_to(id) {
+  for terminal in terminals_sent_to(state, id) {
     invariant every payment, cents in owed { is_owed(state, id, payment, cents) }
 
-    (since, until) = state.time_with(id, terminal) else panic("it was sent to that shop")
+    (since, until) = time_with(state, id, terminal) else panic("it was sent to that shop")
     rows = state.payments
       .all_by(it => it.time)
       .from((terminal, since))

@@ -91,37 +91,6 @@ pub fn State.known_shop(self, id: Str) -> Shop {
   @shops.get(id) else panic("only registered shops are referred to, and none is ever removed")
 }
 
-// This shop's id, and then those of the shops that it was bought from, one sale after another.
-pub fn State.lineage(self, id: Str) -> List<Text> {
-  var ids = List<Text>(), next: Text? = id
-  while next is some(current) {
-    ids.push(current)
-    next = @known_shop(current).predecessor
-  }
-
-  ids
-}
-
-// The serial numbers of the terminals that were ever moved to this shop, or to one that it was
-// bought from. It can't have had any others.
-pub fn State.terminals_sent_to(self, id: Str) -> Set<Text> {
-  var serials = Set<Text>()
-  for shop_id in @lineage(id) {
-    serials.extend(@terminals.all_with_key(it => it.shop, shop_id).keys())
-  }
-
-  serials
-}
-
-// The shop didn't have the terminal before the first of these moments, or from the second on. That
-// saves reading the payments of the shops that had it before and after.
-pub fn State.time_with(self, id: Str, serial: Str) -> (Moment, Moment?)? {
-  shop = @known_shop(id)
-  (came, left) = try @terminals.get(serial)?.time_among(@lineage(id))
-  since = if shop.predecessor is none { came } else { max(came, shop.opened_at) }
-  (since, [left, shop.closure?.at].filter_map(moment => moment).min())
-}
-
 pub State is saved_state.Stored {
   keeps_members = true
 

@@ -1,4 +1,4 @@
-// A payment terminal, and where it has been.
+// A payment terminal, where it has been, and which shops have had it.
 import ./state { State }
 import ./timeline { Timeline }
 
@@ -14,14 +14,6 @@ pub fn Terminal.placed_at(self, moment: Moment) -> Text? {
   claim if @moves.at(moment) is some(place) { result == place } else { result is none }
 
   @moves.at(moment) else none
-}
-
-// When it first came to one of these shops, and when it left them for good, if it has.
-pub fn Terminal.time_among(self, shop_ids: [Text]) -> (Moment, Moment?)? {
-  moves = @moves.entries
-  first = try moves.first_where(move => move.value is some(id) and shop_ids.has(id))
-  last = try moves.find_last_where(move => move.value is some(id) and shop_ids.has(id))
-  (first.since, moves.get(last + 1)?.since)
 }
 
 // The shop that had the terminal. That's where it was last put, or whoever had bought that shop by
@@ -70,4 +62,43 @@ spec fn passed_to(state: State, start: Text?, moment: Moment, sales: Sales) -> T
 
 spec fn is_open(state: State, shop_id: Str, moment: Moment) -> Bool {
   state.shops.row(shop_id) is some(shop) and not shop.is_closed_at(moment)
+}
+
+// The serial numbers of the terminals that were ever moved to this shop, or to one that it was
+// bought from. It can't have had any others.
+pub fn terminals_sent_to(state: State, id: Str) -> Set<Text> {
+  var serials = Set<Text>()
+  for shop_id in lineage(state, id) {
+    serials.extend(state.terminals.all_with_key(it => it.shop, shop_id).keys())
+  }
+
+  serials
+}
+
+// The shop didn't have the terminal before the first of these moments, or from the second on. That
+// saves reading the payments of the shops that had it before and after.
+pub fn time_with(state: State, id: Str, serial: Str) -> (Moment, Moment?)? {
+  shop = state.known_shop(id)
+  (came, left) = try state.terminals.get(serial)?.time_among(lineage(state, id))
+  since = if shop.predecessor is none { came } else { max(came, shop.opened_at) }
+  (since, [left, shop.closure?.at].filter_map(moment => moment).min())
+}
+
+// When it first came to one of these shops, and when it left them for good, if it has.
+fn Terminal.time_among(self, shop_ids: [Text]) -> (Moment, Moment?)? {
+  moves = @moves.entries
+  first = try moves.first_where(move => move.value is some(id) and shop_ids.has(id))
+  last = try moves.find_last_where(move => move.value is some(id) and shop_ids.has(id))
+  (first.since, moves.get(last + 1)?.since)
+}
+
+// This shop's id, and then those of the shops that it was bought from, one sale after another.
+fn lineage(state: State, id: Str) -> List<Text> {
+  var ids = List<Text>(), next: Text? = id
+  while next is some(current) {
+    ids.push(current)
+    next = state.known_shop(current).predecessor
+  }
+
+  ids
 }

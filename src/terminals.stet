@@ -6,7 +6,7 @@ import server/verbs { Verbs }
 import ./access { Admin }
 import ./calendar
 import ./state { database, State }
-import ./terminal { Serial, Terminal }
+import ./terminal { Serial, Terminal, terminals_sent_to }
 
 pub fn add_routes(edit router: http.Router<Text>) {
   router.write("POST /terminals/:serial/moves", move)
@@ -92,7 +92,7 @@ fn list_at_shop(caller: SignedIn<Text>, request: Request, id: Str) -> Serials {
   now = Clock.now()
   database.read(request, state => {
     _ = access.shop(state, caller, id)
-    held = state.terminals_sent_to(id)
+    held = terminals_sent_to(state, id)
       .filter(serial => state.terminals.get(serial)?.holder_at(state, now) == id)
     Serials { items: held.keys().sorted() }
   })
