@@ -11,5 +11,5 @@ limits src/main.stet
   only src/shop, src/terminals may use src/timeline.Timeline.set
   // Without this opt-out, the library lets nobody edit an account whose role is as high as theirs.
   nobody may use members.allowed_by_app
-  // Some of the rules in src/state.stet are only proved, so no change may opt out.
+  // Some of the rules in src/stored_rules.stet are only proved, so no change may opt out.
   nobody may use saved_state.Tx.skip_proof

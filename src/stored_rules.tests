@@ -1,8 +1,8 @@
-// These tests break each rule in `State.rules` on purpose. The routes never do, so nothing else
-// would notice if a rule were weakened or removed.
+// These tests break each stored rule on purpose, in the same order. The routes never do, so nothing
+// else would notice if a rule were weakened or removed.
 import server/members
 import ./payment { Amount }
-import ./shop { Closure, Status, lapses_after }
+import ./shop { Closure, Status }
 import ./statement { PaymentId }
 import ./timeline { Timeline }
 
@@ -102,8 +102,12 @@ test "only administrators set the rules" {
   expect needs_admin(state => state.policies.grocer.probation_months = 2)
 }
 
-test "only administrators register shops" {
-  expect needs_admin(state => state.shops.put("new", sample_shop("cyril")))
+test "an owner only adds summaries, and for their own shops" {
+  (february, empty) = (YearMonth { year: 2027, month: 2 }, Summary { lines: [] })
+  expect is_allowed(:owner, state => state.summaries.put(("ann's", february), empty))
+  expect needs_admin(state => state.summaries.put(("bo's", february), empty))
+  expect needs_admin(state => state.summaries.remove(("ann's", january)))
+  expect needs_admin(state => { _ = state.shops.update("bo's", it => it.name = "Chez Ann") })
 }
 
 test "a shop is never removed, or given to another owner" {
@@ -113,18 +117,107 @@ test "a shop is never removed, or given to another owner" {
   })
 }
 
-test "an owner only adds summaries, and for their own shops" {
-  (february, empty) = (YearMonth { year: 2027, month: 2 }, Summary { lines: [] })
-  expect is_allowed(:owner, state => state.summaries.put(("ann's", february), empty))
-  expect needs_admin(state => state.summaries.put(("bo's", february), empty))
-  expect needs_admin(state => state.summaries.remove(("ann's", january)))
-  expect needs_admin(state => { _ = state.shops.update("bo's", it => it.name = "Chez Ann") })
+test "a closed shop never changes" {
+  expect is_allowed(:admin, state => { _ = state.shops.update("bo's", it => it.closure = closure) })
+  expect not is_allowed(:admin, state => {
+    _ = state.shops.update("closed", it => it.closure = none)
+  })
+}
+
+test "only administrators register shops" {
+  expect needs_admin(state => state.shops.put("new", sample_shop("cyril")))
 }
 
 test "a new shop starts with no approval" {
   var shop = sample_shop("cyril")
   shop.set_status(Moment.epoch(), Status { standing: :full, lapses_at: Moment.epoch() + 1h })
   expect not is_allowed(:admin, state => state.shops.put("new", shop))
+}
+
+// Returns whether the rules allow a sale that's reported late, with this edit to the buyer's shop.
+fn may_sell(make_edit: fn(edit Shop)) -> Bool {
+  at = calendar.start_of(january)
+  var bought = Shop { ..sample_shop("cyril"), opened_at: at, predecessor: "accepted" }
+  make_edit(edit bought)
+  is_allowed(:admin, state => {
+    _ = state.shops.update("accepted", it => it.closure = Closure { at, successor: "new" })
+    state.shops.put("new", bought)
+  })
+}
+
+test "a buyer gets a new shop, which starts at the sale" {
+  expect may_sell(bought => bought.name = "Chez Cyril")
+  expect not may_sell(bought => bought.predecessor = none)
+  expect not may_sell(bought => bought.opened_at = edited_at)
+  expect not may_sell(bought => bought.judged_from = calendar.month_at(edited_at))
+  expect not may_sell(bought => bought.latest_month = january)
+
+  successor = each("bo's", "nowhere")
+  expect not may_edit_shop(shop => shop.closure = Closure { at: edited_at, successor })
+}
+
+// Returns whether a shop may be given this latest month, when it had that one.
+fn may_report(previous: Int?, next: Int?, has_summary: Bool) -> Bool {
+  var before = sample_state(), shop = sample_shop("ann")
+  shop.latest_month = previous.map(month => calendar.shift(january, month - 1))
+  before.shops.put("ann's", shop)
+
+  var after = copy before
+  shop.latest_month = next.map(month => calendar.shift(january, month - 1))
+  if shop.latest_month is some(month) {
+    shop.set_status(edited_at, Status { standing: :refused, lapses_at: lapses_after(month) })
+    if has_summary { after.summaries.put(("ann's", month), Summary { lines: [] }) }
+  }
+
+  after.shops.put("ann's", shop)
+  passes_rules(:admin, before, after)
+}
+
+// The months are those of 2027. The shop is judged from January, and it's now May.
+test may_report {
+  none, 2, true  => true
+  none, 0, true  => false
+  2, 3, true     => true
+  2, 3, false    => false
+  2, 4, true     => false
+  2, 1, true     => false
+  2, none, false => false
+  4, 5, true     => false
+}
+
+test "a standing lapses by the latest month reported" {
+  moved = Status { ..full, lapses_at: full.lapses_at + each(-1ms, 1ms) }
+  expect not may_edit_shop(shop => shop.set_status(edited_at, moved))
+}
+
+test "a shop's history is never rewritten" {
+  ended = Status { ..full, standing: :ended }
+  expect may_edit_shop(shop => shop.statuses.set(edited_at, ended))
+  expect not may_edit_shop(shop => shop.statuses.set(edited_at - 1us, ended))
+  expect not may_edit_shop(shop => shop.statuses.set(edited_at - 2h, ended))
+  expect not may_edit_shop(shop => shop.statuses.set(edited_at - 3h, full))
+  expect not may_edit_shop(shop => shop.statuses = Timeline())
+}
+
+test "a shop is judged afresh just when its trade changes" {
+  expect may_edit_shop(shop => shop.change_trade(:grocer, edited_at))
+  expect not may_edit_shop(shop => shop.judged_from = calendar.month_at(edited_at))
+  expect not may_edit_shop(shop => {
+    shop.change_trade(:grocer, edited_at)
+    shop.judged_from = each(january, calendar.month_at(edited_at))
+  })
+
+  expect not may_edit_shop(shop => {
+    shop.change_trade(:grocer, edited_at)
+    shop.set_status(edited_at, full)
+  })
+}
+
+test "a shop that hasn't reported isn't judged afresh when its trade is corrected" {
+  corrected = Shop { ..sample_shop("ann"), trade: :grocer }
+  expect is_allowed(:admin, state => state.shops.put("ann's", corrected))
+  afresh = Shop { ..corrected, judged_from: calendar.month_at(edited_at) }
+  expect not is_allowed(:admin, state => state.shops.put("ann's", afresh))
 }
 
 test "only administrators move terminals" {
@@ -171,99 +264,6 @@ test "a payment is never removed, and only changes by being cancelled" {
   ] {
     expect not is_allowed(:admin, state => state.payments.put(("T1", reference), row))
   }
-}
-
-test "a closed shop never changes" {
-  expect is_allowed(:admin, state => { _ = state.shops.update("bo's", it => it.closure = closure) })
-  expect not is_allowed(:admin, state => {
-    _ = state.shops.update("closed", it => it.closure = none)
-  })
-}
-
-test "a shop's history is never rewritten" {
-  ended = Status { ..full, standing: :ended }
-  expect may_edit_shop(shop => shop.statuses.set(edited_at, ended))
-  expect not may_edit_shop(shop => shop.statuses.set(edited_at - 1us, ended))
-  expect not may_edit_shop(shop => shop.statuses.set(edited_at - 2h, ended))
-  expect not may_edit_shop(shop => shop.statuses.set(edited_at - 3h, full))
-  expect not may_edit_shop(shop => shop.statuses = Timeline())
-}
-
-// Returns whether a shop may be given this latest month, when it had that one.
-fn may_report(previous: Int?, next: Int?, has_summary: Bool) -> Bool {
-  var before = sample_state(), shop = sample_shop("ann")
-  shop.latest_month = previous.map(month => calendar.shift(january, month - 1))
-  before.shops.put("ann's", shop)
-
-  var after = copy before
-  shop.latest_month = next.map(month => calendar.shift(january, month - 1))
-  if shop.latest_month is some(month) {
-    shop.set_status(edited_at, Status { standing: :refused, lapses_at: lapses_after(month) })
-    if has_summary { after.summaries.put(("ann's", month), Summary { lines: [] }) }
-  }
-
-  after.shops.put("ann's", shop)
-  passes_rules(:admin, before, after)
-}
-
-// The months are those of 2027. The shop is judged from January, and it's now May.
-test may_report {
-  none, 2, true  => true
-  none, 0, true  => false
-  2, 3, true     => true
-  2, 3, false    => false
-  2, 4, true     => false
-  2, 1, true     => false
-  2, none, false => false
-  4, 5, true     => false
-}
-
-test "a standing lapses by the latest month reported" {
-  moved = Status { ..full, lapses_at: full.lapses_at + each(-1ms, 1ms) }
-  expect not may_edit_shop(shop => shop.set_status(edited_at, moved))
-}
-
-test "a shop is judged afresh just when its trade changes" {
-  expect may_edit_shop(shop => shop.change_trade(:grocer, edited_at))
-  expect not may_edit_shop(shop => shop.judged_from = calendar.month_at(edited_at))
-  expect not may_edit_shop(shop => {
-    shop.change_trade(:grocer, edited_at)
-    shop.judged_from = each(january, calendar.month_at(edited_at))
-  })
-
-  expect not may_edit_shop(shop => {
-    shop.change_trade(:grocer, edited_at)
-    shop.set_status(edited_at, full)
-  })
-}
-
-test "a shop that hasn't reported isn't judged afresh when its trade is corrected" {
-  corrected = Shop { ..sample_shop("ann"), trade: :grocer }
-  expect is_allowed(:admin, state => state.shops.put("ann's", corrected))
-  afresh = Shop { ..corrected, judged_from: calendar.month_at(edited_at) }
-  expect not is_allowed(:admin, state => state.shops.put("ann's", afresh))
-}
-
-// Returns whether the rules allow a sale that's reported late, with this edit to the buyer's shop.
-fn may_sell(make_edit: fn(edit Shop)) -> Bool {
-  at = calendar.start_of(january)
-  var bought = Shop { ..sample_shop("cyril"), opened_at: at, predecessor: "accepted" }
-  make_edit(edit bought)
-  is_allowed(:admin, state => {
-    _ = state.shops.update("accepted", it => it.closure = Closure { at, successor: "new" })
-    state.shops.put("new", bought)
-  })
-}
-
-test "a buyer gets a new shop, which starts at the sale" {
-  expect may_sell(bought => bought.name = "Chez Cyril")
-  expect not may_sell(bought => bought.predecessor = none)
-  expect not may_sell(bought => bought.opened_at = edited_at)
-  expect not may_sell(bought => bought.judged_from = calendar.month_at(edited_at))
-  expect not may_sell(bought => bought.latest_month = january)
-
-  successor = each("bo's", "nowhere")
-  expect not may_edit_shop(shop => shop.closure = Closure { at: edited_at, successor })
 }
 
 fn sample_line(cents: Int) -> Line {
