@@ -1,26 +1,11 @@
 import tasks
 import server/scenarios { Reply, TestClient }
-import ./scenes { sign_up, with_server }
+import ./scenes { give, new_member, new_shop, sign_up, with_server }
 
 with scenarios
 
 // In order of rank.
 const roles: List<Text> = ["owner", "processor", "admin", "chief"]
-
-fn give(client: TestClient, name: Str, role: Str) -> Reply {
-  client.put("/members/{name}/role", json.object().put("role", role).finish())
-}
-
-fn new_member(name: Str, role: Str) -> TestClient {
-  if role == "chief" {
-    scenarios.start(["ADMIN_NAME={name}", "ADMIN_PASSWORD={name} password"])
-    return scenes.log_in(name)
-  }
-
-  member = sign_up(name)
-  expect give(scenes.log_in("root"), name, role).status() == 204
-  member
-}
 
 fn try_log_in(name: Str, password: Str) -> Reply {
   login = json.object().put("name", name).put("password", password)
@@ -116,7 +101,7 @@ test "a change of password needs the old one, and ends every earlier token" {
 test "an administrator lets an owner back in to their shops" {
   with_server(() => {
     (bo, bank, ann) = (new_member("bo", "admin"), new_member("bank", "processor"), sign_up("ann"))
-    _ = scenes.new_bakery(bo, "ann", 1)
+    _ = new_shop(bo, "ann", 1)
     shops = ann.get("/shops").body
     expect reset(bank, "ann", "her new password").status() == 403
     expect reset(bo, "zed", "her new password").status() == 404
@@ -240,14 +225,7 @@ test "nobody joins with an @ in their name" {
 
 fn expect_can_be_given_all(name: Str) {
   root = scenes.log_in("root")
-  shop = json.object()
-    .put("owner", name)
-    .put("name", "Au Bon Pain")
-    .put("siret", "73282932000074")
-    .put("trade", "bakery")
-  registered = root.post("/shops", shop.finish())
-  expect registered.status() == 201
-  bought = scenes.sell_to(root, registered.text_at("id"), name, 1)
+  bought = scenes.sell_to(root, new_shop(root, name, 2), name, 1)
   expect give(root, name.percent_encode(), "processor").status() == 204
   expect reset(root, name.percent_encode(), "{name}'s new password").status() == 204
 

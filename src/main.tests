@@ -6,7 +6,7 @@ import server/access_test { Customer }
 import server/request_search
 import server/scenarios
 import ./sales { Line }
-import ./scenes { log_in, new_bakery, pay, place, report, sign_up, with_network, with_server }
+import ./scenes { log_in, new_shop, pay, place, report, sign_up, with_network, with_server }
 
 with scenarios
 
@@ -19,14 +19,14 @@ fn set_up_customer(name: Str) -> Customer {
   (admin, owner, spare) = (log_in("root"), log_in(name), log_in(name))
   _ = admin.put("/categories/bread", `{"class":"eligible"}`)
   number = name.bytes.sum(b => Int(b))
-  shop = new_bakery(admin, name, number)
+  shop = new_shop(admin, name, number)
   scenes.grant_full(owner, shop)
   corrected = json.object().put("lines", [Line { category: "{name} pie", cents: 5 }])
   _ = admin.put("/shops/{shop}/summaries/2027-01", corrected.finish())
 
   serial = "TERMINAL-{number}"
   _ = place(admin, serial, shop)
-  bank = scenes.new_processor(admin, "bank{number}")
+  bank = scenes.new_member("bank{number}", "processor")
   dinner = json.object()
     .put("at", "2027-02-28T22:04:00Z")
     .put("cents", 950)
@@ -40,17 +40,11 @@ fn set_up_customer(name: Str) -> Customer {
   expect admin.put("/shops/{shop}/statements/2027-02", "").int_at("payable_cents") == 950
 
   // These branches end up closed, which leaves their SIRET free for the tests to use.
-  restaurant = json.object()
-    .put("owner", name)
-    .put("name", "Chez {name}")
-    .put("siret", (number + 10_000).zero_pad(14))
-    .put("trade", "restaurant")
-    .finish()
-  sold = admin.post("/shops", restaurant).text_at("id")
+  sold = new_shop(admin, name, number + 10_000, "restaurant")
   bought = scenes.sell_to(admin, sold, name, number + 10_000)
   closing = json.object().put("at", admin.get("/shops/{bought}").text_at("opened_at"))
   _ = admin.post("/shops/{bought}/closure", closing.finish())
-  grocer = admin.post("/shops", restaurant.replace("restaurant", "grocer")).text_at("id")
+  grocer = new_shop(admin, name, number + 10_000, "grocer")
   _ = admin.post("/shops/{grocer}/closure", `{}`)
 
   Customer {

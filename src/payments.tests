@@ -3,7 +3,7 @@ import tasks
 import time
 import server/scenarios { Reply, TestClient, anonymous, day, move_clock }
 import ./sales { Line }
-import ./scenes { cancel, grant_full, pay, place, report, set_clock, with_network }
+import ./scenes { cancel, column, grant_full, pay, place, report, set_clock, with_network }
 
 with scenarios
 
@@ -55,8 +55,9 @@ test "a moved terminal can use its old shop's approval for seven days, and no lo
     expect in_time.text_at("decision.shop") == network.anns
     late = pay(network.bank, "T1", "p2", just_over)
     expect late.status() == 409 and late.text_at("error") == "too_late"
-    expect references(network.bank.get("/terminals/T1/payments")) == ["p1"]
-    expect references(network.ann.get("/shops/{network.anns}/terminals/T1/payments")) == ["p1"]
+    expect column(network.bank.get("/terminals/T1/payments"), "reference") == ["p1"]
+    expect column(network.ann.get("/shops/{network.anns}/terminals/T1/payments"), "reference")
+      == ["p1"]
 
     // What's recorded is answered at any age, and an administrator can record the rest.
     set_clock("2027-09-01T10:00:00Z")
@@ -174,10 +175,6 @@ test "a payment that's sent twice at once is recorded once" {
   })
 }
 
-fn references(listing: Reply) -> List<Text> {
-  List.filled_by(listing.int_at("items.size"), i => listing.text_at("items.{i}.reference"))
-}
-
 test "each owner sees just the payments that were made while they had the terminal" {
   with_network(network => {
     (admin, ann, bo) = (network.admin, network.ann, network.bo)
@@ -198,15 +195,15 @@ test "each owner sees just the payments that were made while they had the termin
     _ = place(admin, "T1", network.anns, "2027-03-01T09:40:00Z")
     bought = scenes.sell_to(admin, network.anns, "bo", 3, "2027-03-01T09:50:00Z")
 
-    expect references(ann.get(anns)) == ["p40", "p10"]
-    expect references(bo.get(bos)) == ["p30", "p20"]
-    expect references(bo.get("/shops/{bought}/terminals/T1/payments")) == ["p50"]
+    expect column(ann.get(anns), "reference") == ["p40", "p10"]
+    expect column(bo.get(bos), "reference") == ["p30", "p20"]
+    expect column(bo.get("/shops/{bought}/terminals/T1/payments"), "reference") == ["p50"]
     expect bo.get(bos).text_at("items.0.answered") == "approved"
     expect bo.get(bos).text_at("items.0.verdict") == "shop_not_accepted"
     expect not bo.get(bos).contains(network.anns)
 
     revised = admin.get("/terminals/T1/payments?only_revised=true")
-    expect references(revised) == ["p50", "p30", "p20"]
+    expect column(revised, "reference") == ["p50", "p30", "p20"]
   })
 }
 
@@ -223,10 +220,10 @@ test "a terminal's payments are listed by time, a page at a time" {
 
     path = "/terminals/T1/payments"
     first = network.bank.get("{path}?limit=1")
-    expect references(first) == ["a"]
-    expect references(network.bank.get("{path}?from={first.text_at("next")}")) == ["b"]
-    expect references(network.bank.get("{path}?since={half_past}")) == ["a"]
-    expect references(network.bank.get("{path}?until={half_past}")) == ["b"]
+    expect column(first, "reference") == ["a"]
+    expect column(network.bank.get("{path}?from={first.text_at("next")}"), "reference") == ["b"]
+    expect column(network.bank.get("{path}?since={half_past}"), "reference") == ["a"]
+    expect column(network.bank.get("{path}?until={half_past}"), "reference") == ["b"]
   })
 }
 
@@ -242,8 +239,10 @@ test "the earliest and latest times are handled" {
     expect pay(network.admin, "T1", "p3", "0000-01-01T00:00:00+01:00").text_at("decision.verdict")
       == "no_shop"
 
-    expect references(bank.get("/terminals/T1/payments?since={first}&until={last}")) == ["p1"]
-    expect references(bank.get("/terminals/T1/payments?since={last}&until={first}")).is_empty()
+    expect column(bank.get("/terminals/T1/payments?since={first}&until={last}"), "reference")
+      == ["p1"]
+    expect column(bank.get("/terminals/T1/payments?since={last}&until={first}"), "reference")
+      .is_empty()
   })
 }
 
@@ -256,8 +255,8 @@ fn pay_in_march(bank: TestClient, at: Str, serial: Str, reference: Str, cents: I
 // The references in a terminal's list, having checked that Ann's list for it has the same.
 fn listed(network: scenes.Network, serial: Str) -> List<Text> {
   path = "/terminals/{serial}/payments"
-  found = references(network.bank.get(path))
-  expect references(network.ann.get("/shops/{network.anns}{path}")) == found
+  found = column(network.bank.get(path), "reference")
+  expect column(network.ann.get("/shops/{network.anns}{path}"), "reference") == found
   found
 }
 
@@ -289,10 +288,10 @@ test "a payment that was keyed by mistake is cancelled, and no other" {
     set_clock("2027-03-10T15:00:00Z")
     _ = place(admin, "T3", network.anns, "2027-03-02T00:00:00Z")
     revised = "/terminals/T3/payments?only_revised=true"
-    expect references(bank.get(revised)) == ["p3"]
+    expect column(bank.get(revised), "reference") == ["p3"]
     set_clock("2027-03-10T16:00:00Z")
     expect cancel(bank, "T3", "p3").status() == 204
-    expect references(bank.get(revised)).is_empty()
+    expect column(bank.get(revised), "reference").is_empty()
 
     expect pay_in_march(bank, "11T12:00:00", "T1", "p4", 300) == "approved"
     expect pay_in_march(bank, "11T12:00:00", "T1", "p5", 200) == "approved"
@@ -312,7 +311,7 @@ test "a payment that was keyed by mistake is cancelled, and no other" {
     (root, march) = (scenes.log_in("root"), "/shops/{network.anns}/statements/2027-03")
     expect scenes.amounts(root.put(march, "")) == [1_350, 0, 1_350, 0]
     lines = root.get("{march}/lines")
-    expect references(lines) == ["p1", "p2"]
+    expect column(lines, "reference") == ["p1", "p2"]
     expect lines.text_at("items.0.serial") == "T2" and lines.text_at("items.1.serial") == "T1"
   })
 }
@@ -332,7 +331,7 @@ test "a processor has exactly seven days to cancel, from when the payment was ma
       expect cancel(network.bank, "T1", reference).text_at("error") == "too_late"
     }
 
-    expect references(network.bank.get("/terminals/T1/payments")) == ["over", "first"]
+    expect column(network.bank.get("/terminals/T1/payments"), "reference") == ["over", "first"]
   })
 }
 
@@ -368,12 +367,12 @@ test "cancelled payments take no room on a page" {
 
     path = "{each("", "/shops/{network.anns}")}/terminals/T1/payments?limit=2"
     first = network.admin.get(path)
-    expect references(first) == ["p5", "p3"]
+    expect column(first, "reference") == ["p5", "p3"]
 
     // The cursor still works once the payment that it stopped at is cancelled.
     _ = cancel(network.bank, "T1", "p3")
     last = network.admin.get("{path}&from={first.text_at("next")}")
-    expect references(last) == ["p2"] and last.json_at("next") == "null"
+    expect column(last, "reference") == ["p2"] and last.json_at("next") == "null"
   })
 }
 

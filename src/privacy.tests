@@ -1,7 +1,7 @@
 // Each scene is played twice, with a different secret, and no outsider's reply may differ.
 import server/scenarios { anonymous }
 import server/two_worlds
-import ./scenes { log_in, new_bakery, pay, place, report, sell_to, sign_up, with_server }
+import ./scenes { log_in, new_shop, pay, place, report, sell_to, sign_up, with_server }
 
 with scenarios
 
@@ -11,7 +11,7 @@ test "neither another owner nor a buyer can tell what a shop sold" {
   two_worlds.run(with_server, worlds => {
     (admin, ann, bo) = (log_in("root"), sign_up("ann"), sign_up("bo"))
     _ = admin.put("/categories/bread", `{"class":"eligible"}`)
-    (anns, bos) = (new_bakery(admin, "ann", 1), new_bakery(admin, "bo", 2))
+    (anns, bos) = (new_shop(admin, "ann", 1), new_shop(admin, "bo", 2))
     _ = place(admin, "T1", anns)
     _ = report(bo, bos, "2027-02")
 
@@ -32,7 +32,7 @@ test "an owner can't tell that their terminal took a payment while it was at ano
   set_time_limit(120s)
   two_worlds.run(with_server, worlds => {
     (admin, ann, bo) = (log_in("root"), sign_up("ann"), sign_up("bo"))
-    (anns, bos) = (new_bakery(admin, "ann", 1), new_bakery(admin, "bo", 2))
+    (anns, bos) = (new_shop(admin, "ann", 1), new_shop(admin, "bo", 2))
     for (shop, day) in [(bos, 10), (anns, 12), (bos, 14)] {
       _ = place(admin, "T1", shop, "2027-02-{day}T00:00:00Z")
     }

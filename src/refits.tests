@@ -1,14 +1,9 @@
 // A shop that has no sales after its change of trade, as when it's shut for a refit.
 import time { YearMonth }
 import server/scenarios
-import ./scenes { Network, column, log_in, report, report_on_time, set_clock, with_network }
+import ./scenes { column, log_in, report, report_on_time, set_clock, set_trade, with_network }
 
 with scenarios
-
-fn become_restaurant(network: Network) {
-  set_clock("2027-03-02T12:00:00Z")
-  expect network.admin.put("/shops/{network.anns}/trade", `{"trade":"restaurant"}`).status() == 200
-}
 
 // Ann's bakery reports November to February, a minute apart, and becomes a restaurant on 2 March.
 fn with_full_bakery_turned_restaurant(scene: fn(Str)) {
@@ -19,7 +14,8 @@ fn with_full_bakery_turned_restaurant(scene: fn(Str)) {
     }
 
     expect network.ann.get("/shops/{network.anns}").text_at("standing") == "full"
-    become_restaurant(network)
+    set_clock("2027-03-02T12:00:00Z")
+    expect set_trade(network.admin, network.anns, "restaurant").status() == 200
     scene(network.anns)
   })
 }
@@ -64,7 +60,7 @@ test "another change of trade starts a refit's twelve months again" {
       // Month 5 is August 2027.
       if n == 5 {
         set_clock("2027-08-15T12:00:00Z")
-        expect log_in("root").put("/shops/{shop}/trade", `{"trade":"grocer"}`).status() == 200
+        expect set_trade(log_in("root"), shop, "grocer").status() == 200
       }
 
       expect report_on_time(shop, n, bread: 0).text_at("standing") == "probation"
@@ -113,7 +109,8 @@ test "a refit keeps an accepted shop on probation for eleven months, and wins no
 
     expect ann.get("/shops/{shop}").text_at("standing") == before
     was_accepted = before is "probation" | "eligible_only" | "full"
-    become_restaurant(network)
+    set_clock("2027-03-02T12:00:00Z")
+    expect set_trade(network.admin, network.anns, "restaurant").status() == 200
 
     // The bakery's last months are only reported now. A pending shop has never been a bakery.
     if before != "pending" {

@@ -23,14 +23,36 @@ fn enter(path: Str, name: Str) -> TestClient {
   as_user(name).with_login(anonymous().post(path, "name={name}&password={name}+password", :form))
 }
 
-// Registers a bakery whose SIRET is `number`, and returns its id.
-pub fn new_bakery(admin: TestClient, owner: Str, number: Int) -> Text {
+pub fn give(client: TestClient, name: Str, role: Str) -> Reply {
+  client.put("/members/{name}/role", json.object().put("role", role).finish())
+}
+
+// A chief is added by restarting the server.
+pub fn new_member(name: Str, role: Str) -> TestClient {
+  if role == "chief" {
+    scenarios.start(["ADMIN_NAME={name}", "ADMIN_PASSWORD={name} password"])
+    return log_in(name)
+  }
+
+  member = sign_up(name)
+  expect give(log_in("root"), name, role).status() == 204
+  member
+}
+
+// Registers a shop whose SIRET is `number`, and returns its id.
+pub fn new_shop(admin: TestClient, owner: Str, number: Int, trade: Str = "bakery") -> Text {
   shop = json.object()
     .put("owner", owner)
-    .put("name", "{owner}'s bakery")
+    .put("name", "{owner}'s {trade}")
     .put("siret", number.zero_pad(14))
-    .put("trade", "bakery")
-  admin.post("/shops", shop.finish()).text_at("id")
+    .put("trade", trade)
+  registered = admin.post("/shops", shop.finish())
+  expect registered.status() == 201
+  registered.text_at("id")
+}
+
+pub fn set_trade(admin: TestClient, shop: Str, trade: Str) -> Reply {
+  admin.put("/shops/{shop}/trade", json.object().put("trade", trade).finish())
 }
 
 // Bread is eligible and wine isn't. Ann and Bo each have a bakery, which hasn't reported yet.
@@ -50,11 +72,11 @@ pub fn with_network(scene: fn(Network)) {
     _ = admin.put("/categories/wine", `{"class":"ineligible"}`)
     scene(Network {
       admin,
-      bank: new_processor(admin, "bank"),
+      bank: new_member("bank", "processor"),
       ann,
       bo,
-      anns: new_bakery(admin, "ann", 1),
-      bos: new_bakery(admin, "bo", 2),
+      anns: new_shop(admin, "ann", 1),
+      bos: new_shop(admin, "bo", 2),
     })
   })
 }
@@ -88,12 +110,6 @@ pub fn place(client: TestClient, serial: Str, shop: Str, at: Str? = none) -> Rep
 pub fn grant_full(owner: TestClient, shop: Str) {
   for month in ["2026-11", "2026-12"] { _ = report(owner, shop, month) }
   expect report(owner, shop, "2027-01").text_at("standing") == "full"
-}
-
-pub fn new_processor(admin: TestClient, name: Str) -> TestClient {
-  processor = sign_up(name)
-  expect admin.put("/members/{name}/role", `{"role":"processor"}`).status() == 204
-  processor
 }
 
 pub fn pay(client: TestClient, serial: Str, reference: Str, at: Str, cents: Int = 950) -> Reply {

@@ -1,6 +1,7 @@
 import server/scenarios { day, move_clock }
 import ./scenes {
-  grant_full, log_in, new_bakery, pay, place, report, sell_to, sign_up, with_network, with_server,
+  grant_full, log_in, new_shop, pay, place, report, sell_to, set_trade, sign_up, with_network,
+  with_server,
 }
 
 with scenarios
@@ -8,7 +9,7 @@ with scenarios
 test "an owner sees only their own shops, and an administrator sees them all" {
   with_server(() => {
     (admin, ann, bo) = (log_in("root"), sign_up("ann"), sign_up("bo"))
-    (anns, bos) = (new_bakery(admin, "ann", 1), new_bakery(admin, "bo", 2))
+    (anns, bos) = (new_shop(admin, "ann", 1), new_shop(admin, "bo", 2))
 
     expect ann.get("/shops/{anns}").text_at("siret") == "00000000000001"
     expect ann.get("/shops/{bos}").status() == 404
@@ -100,7 +101,7 @@ test "a closed shop has no terminals, takes nothing more, and frees its SIRET" {
       expect reply.text_at("error") == "shop_closed"
     }
 
-    expect new_bakery(admin, "bo", 1) != shop
+    expect new_shop(admin, "bo", 1) != shop
   })
 }
 
@@ -116,8 +117,8 @@ test "a shop that changes its trade is judged afresh, on its new sales alone" {
   with_network(network => {
     (admin, shop) = (network.admin, network.anns)
     grant_full(network.ann, shop)
-    expect admin.put("/shops/{shop}/trade", `{"trade":"bakery"}`).text_at("standing") == "full"
-    changed = admin.put("/shops/{shop}/trade", `{"trade":"grocer"}`)
+    expect set_trade(admin, shop, "bakery").text_at("standing") == "full"
+    changed = set_trade(admin, shop, "grocer")
     expect changed.text_at("standing") == "probation" and changed.text_at("trade") == "grocer"
 
     move_clock(day * 92)
@@ -135,7 +136,7 @@ test "a change of trade admits no shop that wasn't accepted" {
   with_network(network => {
     _ = report(network.ann, network.anns, "2027-02", bread: 40, wine: 60)
     for shop in [network.anns, network.bos] {
-      _ = network.admin.put("/shops/{shop}/trade", `{"trade":"grocer"}`)
+      _ = set_trade(network.admin, shop, "grocer")
       expect network.admin.post("/shops/{shop}/review", "").text_at("accepts") == "nothing"
     }
   })

@@ -1,7 +1,7 @@
 import tasks
 import server/scenarios { Reply, TestClient }
 import ./scenes {
-  amounts, cancel, column, log_in, new_bakery, pay, place, report, set_clock, sign_up, with_network,
+  amounts, cancel, column, log_in, new_shop, pay, place, report, set_clock, sign_up, with_network,
 }
 
 with scenarios
@@ -14,7 +14,7 @@ fn with_town(scene: fn(edit Town)) {
   with_network(network => {
     (admin, a, b) = (network.admin, network.anns, network.bos)
     _ = sign_up("cy")
-    c = new_bakery(admin, "cy", 3)
+    c = new_shop(admin, "cy", 3)
     for shop in [a, b, c] { scenes.grant_full(admin, shop) }
     for (serial, shop) in [("T1", a), ("T2", a), ("T4", c)] { _ = place(admin, serial, shop) }
     var town = Town { admin, bank: network.bank, a, b, c }

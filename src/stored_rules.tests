@@ -2,6 +2,7 @@
 // else would notice if a rule were weakened or removed.
 import server/members
 import ./payment { Amount }
+import ./samples { sample_shop }
 import ./shop { Closure, Status }
 import ./statement { PaymentId }
 import ./timeline { Timeline }
@@ -43,17 +44,6 @@ fn sample_state() -> State {
   state.payments.put(("T1", "cancelled"), cancelled(sample_payment(100)))
   add_statement(edit state, "ann's")
   state
-}
-
-fn sample_shop(owner: Str) -> Shop {
-  Shop {
-    owner_id: owner,
-    name: "Au Bon Pain",
-    siret: owner.size.zero_pad(14),
-    trade: :bakery,
-    opened_at: Moment.epoch(),
-    judged_from: january,
-  }
 }
 
 const full = Status { standing: :full, lapses_at: lapses_after(january) }

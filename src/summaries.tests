@@ -1,7 +1,7 @@
 import json
 import server/scenarios { day }
 import ./review { ProbationMonths }
-import ./scenes { report, with_network }
+import ./scenes { new_shop, report, set_trade, with_network }
 
 with scenarios
 
@@ -120,8 +120,7 @@ test "a shop is held to its own trade's thresholds" {
   with_network(network => {
     admin = network.admin
     _ = admin.put("/trades/bakery", `{"minimum_percent":96,"full_percent":99,"probation_months":2}`)
-    grocer = `{"owner":"bo","name":"Épicerie","siret":"73282932000074","trade":"grocer"}`
-    shop = admin.post("/shops", grocer).text_at("id")
+    shop = new_shop(admin, "bo", 3, "grocer")
 
     expect report(admin, network.bos, "2027-02", bread: 95, wine: 5).text_at("standing")
       == "refused"
@@ -151,7 +150,7 @@ test "the sales of a former trade can't excuse a month" {
   with_network(network => {
     shop = network.anns
     _ = report(network.ann, shop, "2026-08", bread: 1_000_000)
-    _ = network.admin.put("/shops/{shop}/trade", `{"trade":"restaurant"}`)
+    _ = set_trade(network.admin, shop, "restaurant")
 
     scenarios.move_clock(day * 200)
     (ann, september) = (scenes.log_in("ann"), YearMonth { year: 2026, month: 9 })
@@ -177,7 +176,7 @@ test "nothing but catching up revives a lapsed shop" {
       (admin.post("/shops/{shop}/review", ""), "full"),
       (report(ann, shop, "2027-01"), "full"),
       (report(admin, shop, "2027-01", wine: 100), "eligible_only"),
-      (admin.put("/shops/{shop}/trade", `{"trade":"grocer"}`), "probation"),
+      (set_trade(admin, shop, "grocer"), "probation"),
     ] {
       expect reply.text_at("standing") == standing and reply.text_at("accepts") == "nothing"
       expect reply.text_at("lapses_at") == "2027-04-30T22:00:00.000Z"

@@ -1,31 +1,22 @@
 // Which months a shop is judged on, once its trade has been set.
-import json
 import time { YearMonth }
-import server/scenarios { Reply }
-import ./scenes { report, report_on_time, set_clock, with_network }
+import server/scenarios
+import ./scenes { log_in, new_shop, report, report_on_time, set_clock, set_trade, with_network }
 import ./assessment { reassess }
 import ./calendar
 import ./review { Standing }
 import ./sales { Cents, Line }
+import ./samples { sample_shop }
 import ./shop { Shop, Status }
 import ./state { State, Summary }
 
 with scenarios
 
-fn set_trade(shop: Str, trade: Str) -> Reply {
-  scenes.log_in("root").put("/shops/{shop}/trade", json.object().put("trade", trade).finish())
-}
-
-fn new_grocer() -> Text {
-  grocer = `{"owner":"ann","name":"Épicerie","siret":"73282932000074","trade":"grocer"}`
-  scenes.log_in("root").post("/shops", grocer).text_at("id")
-}
-
 test "a new shop whose trade is corrected still brings its past year" {
   with_network(network => {
-    (ann, shop) = (network.ann, new_grocer())
+    (ann, shop) = (network.ann, new_shop(network.admin, "ann", 4, "grocer"))
     set_clock("2027-03-02T12:00:00Z")
-    expect set_trade(shop, "bakery").text_at("trade") == "bakery"
+    expect set_trade(log_in("root"), shop, "bakery").text_at("trade") == "bakery"
     too_old = report(ann, shop, "2026-02")
     expect too_old.status() == 409 and too_old.text_at("error") == "month_out_of_turn"
     for (month, standing) in [
@@ -41,13 +32,13 @@ test "a new shop whose trade is corrected still brings its past year" {
 
 test "a buyer whose trade is corrected still reports from the month of the sale" {
   with_network(network => {
-    sold = new_grocer()
+    sold = new_shop(network.admin, "ann", 4, "grocer")
     set_clock("2027-03-10T12:00:00Z")
     shop = scenes.sell_to(network.admin, sold, "bo", 3)
     set_clock("2027-04-02T12:00:00Z")
-    expect set_trade(shop, "bakery").text_at("trade") == "bakery"
+    expect set_trade(log_in("root"), shop, "bakery").text_at("trade") == "bakery"
 
-    bo = scenes.log_in("bo")
+    bo = log_in("bo")
     too_old = report(bo, shop, "2027-02")
     expect too_old.status() == 409 and too_old.text_at("error") == "month_out_of_turn"
     march = report(bo, shop, "2027-03", bread: 850, wine: 150)
@@ -58,14 +49,14 @@ test "a buyer whose trade is corrected still reports from the month of the sale"
 // An established grocer with a share of 35% becomes a bakery on 30 March, and then reports March.
 fn with_grocer_turned_bakery(scene: fn(Str)) {
   with_network(network => {
-    shop = new_grocer()
+    shop = new_shop(network.admin, "ann", 4, "grocer")
     for month in ["2026-11", "2026-12", "2027-01", "2027-02"] {
       _ = report(network.ann, shop, month, bread: 350, wine: 650)
     }
 
     expect network.ann.get("/shops/{shop}").text_at("standing") == "eligible_only"
     set_clock("2027-03-30T12:00:00Z")
-    expect set_trade(shop, "bakery").text_at("standing") == "probation"
+    expect set_trade(log_in("root"), shop, "bakery").text_at("standing") == "probation"
 
     march = report_on_time(shop, 0, bread: 350, wine: 650)
     expect march.status() == 201 and march.text_at("standing") == "probation"
@@ -105,8 +96,8 @@ test "the month after a change is held to the new trade's minimum" {
 test "a change of trade under a clock that was set back brings back no month that was left out" {
   with_grocer_turned_bakery(shop => {
     set_clock("2027-01-15T12:00:00Z")
-    expect set_trade(shop, "restaurant").text_at("standing") == "probation"
-    expect scenes.log_in("root").post("/shops/{shop}/review", "").text_at("standing") == "probation"
+    expect set_trade(log_in("root"), shop, "restaurant").text_at("standing") == "probation"
+    expect log_in("root").post("/shops/{shop}/review", "").text_at("standing") == "probation"
   })
 }
 
@@ -132,9 +123,9 @@ test "whatever the day and the standing, sales up to a change's month make no di
     }
 
     scenarios.move_clock(1h * hour)
-    for shop in shops { _ = set_trade(shop, "restaurant") }
+    for shop in shops { _ = set_trade(log_in("root"), shop, "restaurant") }
     set_clock("2027-08-01T12:00:00Z")
-    admin = scenes.log_in("root")
+    admin = log_in("root")
 
     // Bo's shop is shut in February and March, and is otherwise like Ann's.
     for n, sold in last[..] + later[..] {
@@ -152,7 +143,7 @@ test "a buyer is judged from the month of the sale, even if the seller changed t
     scenes.grant_full(network.ann, network.anns)
     _ = report(network.ann, network.anns, "2027-02")
     set_clock("2027-03-05T12:00:00Z")
-    _ = set_trade(network.anns, "restaurant")
+    _ = set_trade(log_in("root"), network.anns, "restaurant")
     set_clock("2027-03-10T12:00:00Z")
     bought = scenes.sell_to(network.admin, network.anns, "ann", 3)
 
@@ -182,15 +173,7 @@ fn standings_after_old_change(breads: [Cents]) -> List<Standing> {
   (opened_at, november) = (calendar.start_of(march_2027), calendar.shift(march_2027, -4))
   var state = State {}
   state.categories.put("bread", :eligible)
-  state.shops.put("ann's", Shop {
-    owner_id: "ann",
-    name: "Au Bon Pain",
-    siret: "73282932000074",
-    trade: :bakery,
-    opened_at,
-    judged_from: calendar.shift(march_2027, -12),
-  })
-
+  state.shops.put("ann's", Shop { ..sample_shop("ann"), opened_at, judged_from: november })
   for n in 0..4 {
     _ = save_month(edit state, calendar.shift(november, n), 100, opened_at + 1m * n)
   }

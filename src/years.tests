@@ -185,7 +185,7 @@ fn Run.set_thresholds(edit self) {
 
 fn Run.change_trade(edit self, index: Int) {
   trade = @pick(trades)
-  reply = @admin.put("/shops/{@ids[index]}/trade", json.object().put("trade", trade).finish())
+  reply = scenes.set_trade(@admin, @ids[index], trade)
   if succeeded(reply, @refusal_if_closed(index)) { @model.change_trade(index, trade) }
 }
 
