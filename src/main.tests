@@ -27,11 +27,7 @@ fn set_up_customer(name: Str) -> Customer {
   serial = "TERMINAL-{number}"
   _ = place(admin, serial, shop)
   bank = scenes.new_member("bank{number}", "processor")
-  dinner = json.object()
-    .put("at", "2027-02-28T22:04:00Z")
-    .put("cents", 950)
-    .put("lines", [Line { category: "bread", cents: 950 }])
-  _ = bank.put("/terminals/{serial}/payments/{name}-dinner", dinner.finish())
+  _ = pay(bank, serial, "{name}-dinner", "2027-02-28T22:04:00Z", basket: [("bread", 950)])
 
   scenes.set_clock("2027-03-01T09:00:00Z")
   _ = pay(bank, serial, "{name}-lunch", "2027-03-01T09:04:00Z")

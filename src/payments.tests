@@ -1,8 +1,6 @@
-import json
 import tasks
 import time
 import server/scenarios { Reply, TestClient, anonymous, day, move_clock }
-import ./sales { Line }
 import ./scenes { cancel, column, grant_full, pay, place, report, set_clock, with_network }
 
 with scenarios
@@ -101,15 +99,9 @@ test "a shop that's limited to eligible items can take only their price" {
     _ = place(network.admin, "T1", network.anns)
     move_clock(1h)
 
-    lines = [
-      Line { category: "bread", cents: 300 },
-      Line { category: "wine", cents: 900 },
-      Line { category: "buns", cents: 50 },
-    ]
-
+    basket: List<(Text, Int)> = [("bread", 300), ("wine", 900), ("buns", 50)]
     for (cents, verdict) in [(300, "approved"), (301, "over_eligible_amount")] {
-      body = json.object().put("at", half_past).put("cents", cents).put("lines", lines).finish()
-      reply = network.bank.put("/terminals/T1/payments/p{cents}", body)
+      reply = pay(network.bank, "T1", "p{cents}", half_past, cents, basket)
       expect reply.text_at("decision.verdict") == verdict
     }
 
@@ -382,9 +374,8 @@ test "a reference with a slash, a negative line or a blank category is refused, 
     grant_full(network.ann, network.anns)
     _ = place(network.admin, "T1", network.anns)
     expect pay(bank, "T1", "2027%2F001", at).status() == 400
-    for line in [`{"category":"discount","cents":-1}`, `{"category":" ","cents":1}`] {
-      body = `{"at":"AT","cents":950,"lines":[LINE]}`.replace("AT", at).replace("LINE", line)
-      expect bank.put("/terminals/T1/payments/p1", body).status() == 400
+    for (category, cents) in [("discount", -1), (" ", 1)] {
+      expect pay(bank, "T1", "p1", at, basket: [(category, cents)]).status() == 400
     }
 
     expect bank.get("/terminals/T1/payments").int_at("items.size") == 0

@@ -81,15 +81,16 @@ pub fn with_network(scene: fn(Network)) {
   })
 }
 
-fn lines(bread: Int, wine: Int) -> List<Line> {
-  [Line { category: "bread", cents: bread }, Line { category: "wine", cents: wine }]
-}
-
 // Unlike the server's own, this can hold a line that the server has to refuse.
 data Line is json.Json { category: Text, cents: Int }
 
+// Takes each line's category and cents.
+fn lines_of(sold: [(Text, Int)]) -> List<Line> {
+  sold.map(((category, cents)) => Line { category, cents })
+}
+
 pub fn report(client: TestClient, shop: Str, month: Str, bread: Int = 100, wine: Int = 0) -> Reply {
-  summary = json.object().put("lines", lines(bread, wine))
+  summary = json.object().put("lines", lines_of([("bread", bread), ("wine", wine)]))
   client.put("/shops/{shop}/summaries/{month}", summary.finish())
 }
 
@@ -112,8 +113,17 @@ pub fn grant_full(owner: TestClient, shop: Str) {
   expect report(owner, shop, "2027-01").text_at("standing") == "full"
 }
 
-pub fn pay(client: TestClient, serial: Str, reference: Str, at: Str, cents: Int = 950) -> Reply {
-  payment = json.object().put("at", at).put("cents", cents)
+// `basket` has each line's category and cents. If it's empty, the payment is sent without `lines`.
+pub fn pay(
+  client: TestClient,
+  serial: Str,
+  reference: Str,
+  at: Str,
+  cents: Int = 950,
+  basket: [(Text, Int)] = [],
+) -> Reply {
+  var payment = json.object().put("at", at).put("cents", cents)
+  if not basket.is_empty() { payment = payment.put("lines", lines_of(basket)) }
   client.put("/terminals/{serial}/payments/{reference}", payment.finish())
 }
 

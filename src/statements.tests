@@ -287,8 +287,7 @@ test "a buyer is owed what it took once it was accepted, and a closed shop what 
     expect report(town.admin, bought, "2027-03").text_at("standing") == "probation"
     town.go_to("04-20T12:00:00")
     for day in [10, 20] {
-      sale = `{"at":"2027-04-DAYT12:00:00Z","cents":DAY,"lines":[{"category":"bread","cents":99}]}`
-      _ = town.admin.put("/terminals/T4/payments/p{day}", sale.replace("DAY", "{day}"))
+      _ = pay(town.admin, "T4", "p{day}", utc("04-{day}T12:00:00"), day, basket: [("bread", 99)])
     }
 
     town.go_to("05-01T12:00:00")

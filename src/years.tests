@@ -254,22 +254,22 @@ fn Run.pay(edit self) {
   }
 
   cents = 100 + @answered.size
-  basket = lines_of(Sold { bread: cents - 1, buns: 1, wine: 1 })
-  body = json.object().put("at", @times[payment.step]).put("cents", cents).put("lines", basket)
-  (path, sent) = ("/terminals/T{payment.terminal}/payments/{@answered.size}", body.finish())
+  basket: List<(Text, Int)> = [("bread", cents - 1), ("buns", 1), ("wine", 1)]
+  (serial, reference) = ("T{payment.terminal}", "{@answered.size}")
+  at = time.format(@times[payment.step])
 
   // What's too late for the processor is left to an administrator.
   is_late = @times[@model.step] - @times[payment.step] > 168h
-  var reply = @bank.put(path, sent)
+  var reply = scenes.pay(@bank, serial, reference, at, cents, basket)
   if not succeeded(reply, if is_late { "too_late" } else { none }) {
-    reply = @admin.put(path, sent)
+    reply = scenes.pay(@admin, serial, reference, at, cents, basket)
   }
 
   expect reply.status() == 201
   expect reply.json_at("decision") == @decision(payment)
   month = @months[payment.step]
   if @model.verdict(payment, month) == "approved" {
-    @model.taken.push(Taken { payment, month, reference: "{@answered.size}", cents })
+    @model.taken.push(Taken { payment, month, reference, cents })
   }
 
   @answered.push((payment, @decision(payment)))
