@@ -3,15 +3,14 @@
 // runs it.
 import exec
 import json
-import tasks
 import web
 import /src/calendar
-import /test/support/built { log_in, post, put, start, stop, timed }
+import /test/support/built { Payment, log_in, post, send_payments, start, stop, timed }
 import /test/support/settling { issue, save_shops, sum_of_lines }
 
 const terminals = 10
-const payers = 100
-const payments_each = 20_000
+const payments = 2_000_000
+const clients = 100
 const total = 1_900_000_000
 
 fn move_all(api: web.Client, shop: Str?, at: Moment) {
@@ -28,14 +27,11 @@ fn main() {
 
   at = calendar.start_of(first) + 48h
   move_all(api, shop, at)
-  timed("{payers * payments_each} payments", () => {
-    _ = tasks.map_index(
-      payers,
-      payer => for i in 0..payments_each {
-        payment = json.object().put("at", at + 100s * i + 1s * payer).put("cents", 950).finish()
-        _ = put(api, "/terminals/TILL-{payer % terminals}/payments/{payer}-{i}", payment)
-      },
-    )
+  send_payments(api, payments, clients, n => Payment {
+    serial: "TILL-{n % terminals}",
+    reference: "{n % clients}-{n / clients}",
+    at: at + 1s * n,
+    cents: 950,
   })
 
   issue(api, shop, first, [total, 0, total, 0])

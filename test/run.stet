@@ -3,14 +3,14 @@
 // its address in URL.
 import exec
 import json { Json }
-import tasks
 import time
-import ./support/built { get, log_in, post, put, start, stop, timed }
+import ./support/built {
+  Payment, get, log_in, post, put, send_payments, start, stop, sum_over_pages, timed,
+}
 
 data Line is Json { category: Text, cents: Int }
 
-const payers = 20
-const payments_each = 250
+const payments = 5_000
 
 fn main() {
   var server = start()
@@ -45,7 +45,6 @@ fn main() {
     }
   })
 
-  payment = json.object().put("at", Clock.now() + 1s).put("cents", 950).finish()
   timed("the largest basket", () => {
     basket = json.object().put("at", Clock.now()).put("cents", 100_000_000_000).put("lines", lines)
     verdict = put(api, "/terminals/T1/payments/largest", basket.finish())
@@ -55,27 +54,20 @@ fn main() {
     if verdict != "approved" { panic("the largest basket wasn't approved") }
   })
 
-  timed("{payers * payments_each} payments", () => {
-    _ = tasks.map_index(
-      payers,
-      payer => for i in 0..payments_each {
-        _ = put(api, "/terminals/T1/payments/p{payer}-{i}", payment)
-      },
-    )
+  at = Clock.now() + 1s
+  send_payments(api, payments, clients: 20, n => Payment {
+    serial: "T1",
+    reference: "p{n}",
+    at,
+    cents: 950,
   })
 
   // They're really on the disk.
   _ = exec.stop(server, :kill, 0s)
   server = start()
   timed("listing them", () => {
-    var count = 0, cursor: Text? = ""
-    while cursor is some(from) {
-      page = get(api, "/shops/{shop}/terminals/T1/payments?limit=200&from={from}")
-      count += page.at("items").items().count()
-      cursor = page.at("next").opt_text()
-    }
-
-    if count != payers * payments_each + 1 { panic("a payment is lost") }
+    count = sum_over_pages(api, "/shops/{shop}/terminals/T1/payments", _ => 1)
+    if count != payments + 1 { panic("a payment is lost") }
   })
 
   stop(server)

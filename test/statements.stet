@@ -3,17 +3,18 @@
 // largest amount.
 import exec
 import json
-import tasks
 import /src/calendar
-import ./support/built { delete, get, log_in, post, put, start, stop, timed }
+import ./support/built {
+  Payment, delete, flood, get, log_in, post, send_payments, start, stop, timed,
+}
 import ./support/settling { issue, save_shops, sum_of_lines }
 
-const payers = 100
-const payments_each = 1_000
+const payments = 100_000
+const clients = 100
 const cents = 100_000_000_000
-const total = payers * payments_each * cents
+const total = payments * cents
 
-fn reference(payer: Int, i: Int) -> Text { "{payer}-{i}".pad_end(100, 'x') }
+fn reference(n: Int) -> Text { "{n % clients}-{n / clients}".pad_end(100, 'x') }
 
 fn main() {
   first = calendar.shift(calendar.month_at(Clock.now()), -4)
@@ -26,14 +27,11 @@ fn main() {
   to_a = json.object().put("shop", a).put("at", at).finish()
   to_b = json.object().put("shop", b).put("at", at).finish()
   _ = post(api, "/terminals/{serial}/moves", to_a)
-  timed("{payers * payments_each} payments", () => {
-    _ = tasks.map_index(
-      payers,
-      payer => for i in 0..payments_each {
-        payment = json.object().put("at", at + 1s * (i * payers + payer)).put("cents", cents)
-        _ = put(api, "/terminals/{serial}/payments/{reference(payer, i)}", payment.finish())
-      },
-    )
+  send_payments(api, payments, clients, n => Payment {
+    serial,
+    reference: reference(n),
+    at: at + 1s * n,
+    cents,
   })
 
   issue(api, a, first, [total, 0, total, 0])
@@ -53,12 +51,7 @@ fn main() {
   issue(api, b, calendar.shift(first, 2), [0, -total, 0, total])
 
   timed("cancelling them", () => {
-    _ = tasks.map_index(
-      payers,
-      payer => for i in 0..payments_each {
-        delete(api, "/terminals/{serial}/payments/{reference(payer, i)}")
-      },
-    )
+    flood(payments, clients, n => delete(api, "/terminals/{serial}/payments/{reference(n)}"))
   })
 
   timed("listing what's left", () => {

@@ -3,6 +3,7 @@
 import exec
 import json
 import settings
+import tasks
 import web
 
 const password = "a long password"
@@ -43,6 +44,38 @@ pub fn post(api: web.Client, path: Url, body: Str) -> json.Doc {
 
 pub fn delete(api: web.Client, path: Url) {
   _ = api.request(path, web.Request { method: "DELETE" })
+}
+
+// Adds up `amount` over all the items of a list that's sent in pages.
+pub fn sum_over_pages(
+  api: web.Client,
+  path: Url,
+  amount: fn(json.Node) -> Int fails json.Error,
+) -> Int {
+  var sum = 0, cursor: Text? = ""
+  while cursor is some(from) {
+    page = get(api, "{path}?limit=200&from={from}")
+    for item in page.at("items").items() { sum += amount(item) }
+    cursor = page.at("next").opt_text()
+  }
+
+  sum
+}
+
+pub data Payment { serial: Text, reference: Text, at: Moment, cents: Int }
+
+// Sends the payments that `numbered` gives for 0 up to `count`, from this many clients at once.
+pub fn send_payments(api: web.Client, count: Size, clients: Size, numbered: fn(Int) -> Payment) {
+  timed("{count} payments", () => flood(count, clients, n => {
+    Payment { serial, reference, at, cents } = numbered(n)
+    body = json.object().put("at", at).put("cents", cents).finish()
+    _ = put(api, "/terminals/{serial}/payments/{reference}", body)
+  }))
+}
+
+// Calls `send` with each number from 0 up to `count`, from this many tasks at once.
+pub fn flood<E>(count: Size, clients: Size, send: fn(Int) fails E) {
+  _ = tasks.map_index(clients, client => for n in client..count by clients { send(n) })
 }
 
 pub fn timed<E>(name: Str, work: fn() fails E) {

@@ -12,7 +12,7 @@ import /src/calendar
 import /src/sales { Line }
 import /src/shop { Shop }
 import /src/state { ShopIndexes, State, Summary }
-import ./built { get, put, timed }
+import ./built { get, put, sum_over_pages, timed }
 
 // The server's rules refuse a standing that's dated in the past, and a script can't set its clock.
 // So the shops are saved by this store, which has no rules, before the server first starts.
@@ -94,12 +94,6 @@ fn keep_paying(api: web.Client) {
 }
 
 pub fn sum_of_lines(api: web.Client, shop: Str, month: YearMonth) -> Int {
-  var sum = 0, cursor: Text? = ""
-  while cursor is some(from) {
-    page = get(api, "/shops/{shop}/statements/{month.text()}/lines?limit=200&from={from}")
-    for line in page.at("items").items() { sum += line.at("cents").int() }
-    cursor = page.at("next").opt_text()
-  }
-
-  sum
+  path: Url = "/shops/{shop}/statements/{month.text()}/lines"
+  sum_over_pages(api, path, line => line.at("cents").int())
 }
