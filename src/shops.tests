@@ -1,7 +1,6 @@
 import server/scenarios { day, move_clock }
 import ./scenes {
-  grant_full, log_in, new_shop, pay, place, report, sell_to, set_trade, sign_up, with_network,
-  with_server,
+  grant_full, log_in, new_shop, pay, place, report, sell_to, sign_up, with_network, with_server,
 }
 
 with scenarios
@@ -110,35 +109,6 @@ test "a sale that's refused leaves the shop open" {
     sale = `{"owner":"bo","siret":"00000000000002"}`
     expect network.admin.post("/shops/{network.anns}/sale", sale).text_at("error") == "siret_taken"
     expect network.ann.get("/shops/{network.anns}").text_at("standing") == "pending"
-  })
-}
-
-test "a shop that changes its trade is judged afresh, on its new sales alone" {
-  with_network(network => {
-    (admin, shop) = (network.admin, network.anns)
-    grant_full(network.ann, shop)
-    expect set_trade(admin, shop, "bakery").text_at("standing") == "full"
-    changed = set_trade(admin, shop, "grocer")
-    expect changed.text_at("standing") == "probation" and changed.text_at("trade") == "grocer"
-
-    move_clock(day * 92)
-    ann = log_in("ann")
-    for month in ["2027-02", "2027-03"] {
-      expect report(ann, shop, month, bread: 1_000_000).text_at("standing") == "probation"
-    }
-
-    expect report(ann, shop, "2027-04", bread: 30, wine: 70).text_at("standing") == "probation"
-    expect report(ann, shop, "2027-05", bread: 0, wine: 1).text_at("standing") == "ended"
-  })
-}
-
-test "a change of trade admits no shop that wasn't accepted" {
-  with_network(network => {
-    _ = report(network.ann, network.anns, "2027-02", bread: 40, wine: 60)
-    for shop in [network.anns, network.bos] {
-      _ = set_trade(network.admin, shop, "grocer")
-      expect network.admin.post("/shops/{shop}/review", "").text_at("accepts") == "nothing"
-    }
   })
 }
 

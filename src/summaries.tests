@@ -146,25 +146,6 @@ test "after an old month is corrected, the shop is still judged on its latest ye
   })
 }
 
-test "the sales of a former trade can't excuse a month" {
-  with_network(network => {
-    shop = network.anns
-    _ = report(network.ann, shop, "2026-08", bread: 1_000_000)
-    _ = set_trade(network.admin, shop, "restaurant")
-
-    scenarios.move_clock(day * 200)
-    (ann, september) = (scenes.log_in("ann"), YearMonth { year: 2026, month: 9 })
-    for month in september.through(calendar.shift(september, 9)) {
-      _ = report(ann, shop, "{month}")
-    }
-
-    expect report(ann, shop, "2027-07", wine: 10_000).text_at("standing") == "eligible_only"
-
-    // As a bakery, it had an August that would have made up for July.
-    expect report(ann, shop, "2027-08", wine: 10_000).text_at("standing") == "ended"
-  })
-}
-
 test "nothing but catching up revives a lapsed shop" {
   with_network(network => {
     shop = network.anns
@@ -251,5 +232,16 @@ test "whichever months a shop opens in, its probation is that many months with s
       expect reply.text_at("standing") == if served < probation { "probation" } else { "full" }
       month = calendar.shift(month, 1)
     }
+  })
+}
+
+// That's no refit. The second month here is the earliest that it may report, and so the one that
+// it's judged from.
+test "a new shop whose only month is corrected to no sales is ended" {
+  with_network(network => {
+    (shop, month) = (network.anns, each("2027-02", "2026-03"))
+    expect report(network.ann, shop, month).text_at("standing") == "probation"
+    corrected = network.admin.put("/shops/{shop}/summaries/{month}", `{"lines":[]}`)
+    expect corrected.text_at("standing") == "ended"
   })
 }
