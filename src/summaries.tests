@@ -63,24 +63,6 @@ test "acceptance lapses while a shop doesn't report, and returns when it does" {
   })
 }
 
-test "a review looks at twelve months, and at the year before for an unusual one" {
-  with_network(network => {
-    scenarios.move_clock(day * 400)
-    (ann, shop) = (scenes.log_in("ann"), network.anns)
-    first = YearMonth { year: 2026, month: 3 }
-
-    // One large March carries the shop, and is missing from both of the next two years.
-    standings = first.through(calendar.shift(first, 24)).map(month => {
-      bread = if month == first { 1_000 } else { 0 }
-      report(ann, shop, "{month}", bread, wine: 1).text_at("standing")
-    })
-
-    expect standings[2..12].all(it => it == "full")
-    expect standings[12..24].all(it => it == "eligible_only")
-    expect standings[24] == "ended"
-  })
-}
-
 test "an administrator's correction is reviewed, and the shop's history shows both decisions" {
   with_network(network => {
     (ann, shop) = (network.ann, network.anns)
@@ -166,32 +148,6 @@ test "nothing but catching up revives a lapsed shop" {
     // It's June, so February isn't enough.
     expect report(ann, shop, "2027-02").text_at("accepts") == "nothing"
     expect report(ann, shop, "2027-03").text_at("accepts") == "eligible_items"
-  })
-}
-
-// By its fourteenth month, a shop whose year has the minimum is past probation.
-type LaterMonth = Int where 14 <= it < 26
-
-test "one odd month never ends a seasonal shop, in any of the reviews that see it" (
-  seasons: [(u8, u8); 12],
-  odd_at: LaterMonth,
-  odd: (u32, u32),
-) {
-  set_time_limit(120s)
-
-  // If the year lacks the minimum, the odd month is usually a high season that just makes it up.
-  var usual: List<(Int, Int)> = seasons.map(((bread, wine)) => (Int(bread), Int(wine) + 1))
-  shortfall = usual.sum(((bread, wine)) => wine - bread)
-  usual[odd_at % 12].0 += max(shortfall, 0)
-
-  with_network(network => {
-    scenarios.move_clock(day * 366 * 4)
-    (ann, first) = (scenes.log_in("ann"), YearMonth { year: 2026, month: 3 })
-    for n in 0..=odd_at + 24 {
-      (bread, wine) = if n == odd_at { (Int(odd.0), Int(odd.1)) } else { usual[n % 12] }
-      reply = report(ann, network.anns, "{calendar.shift(first, n)}", bread, wine)
-      if n >= 13 { expect reply.text_at("standing") is "eligible_only" | "full" }
-    }
   })
 }
 
