@@ -1,7 +1,7 @@
 import tasks
 import time
-import server/scenarios { Reply, TestClient, anonymous, day, move_clock }
-import ./scenes { cancel, column, grant_full, pay, place, report, set_clock, with_network }
+import server/scenarios { day, move_clock }
+import ./scenes { column, grant_full, pay, place, report, set_clock, stop_clock, with_network }
 
 with scenarios
 
@@ -28,14 +28,6 @@ test "a terminal that leaves an accepted shop doesn't take its approval along" {
     expect pay(admin, "T1", "p3", "2027-02-01T00:00:00Z").text_at("decision.verdict") == "no_shop"
     expect pay(bank, "T2", "p1", half_past).text_at("decision.verdict") == "no_shop"
   })
-}
-
-// Returns the exact time of the next few writes. The store's clock stands still through a small
-// step back, and a move shows where it stopped.
-fn stop_clock(admin: TestClient) -> Moment {
-  moved = admin.post("/terminals/SPARE/moves", `{"shop":null}`)
-  move_clock(-30s)
-  time.parse(moved.text_at("moves.0.at")) else panic("that's a time")
 }
 
 test "a moved terminal can use its old shop's approval for seven days, and no longer" {
@@ -235,136 +227,6 @@ test "the earliest and latest times are handled" {
       == ["p1"]
     expect column(bank.get("/terminals/T1/payments?since={last}&until={first}"), "reference")
       .is_empty()
-  })
-}
-
-// Makes a payment at a time in March 2027, such as "10T12:00:00", and returns its verdict.
-fn pay_in_march(bank: TestClient, at: Str, serial: Str, reference: Str, cents: Int) -> Text {
-  set_clock("2027-03-{at}Z")
-  pay(bank, serial, reference, "2027-03-{at}Z", cents).text_at("decision.verdict")
-}
-
-// The references in a terminal's list, having checked that Ann's list for it has the same.
-fn listed(network: scenes.Network, serial: Str) -> List<Text> {
-  path = "/terminals/{serial}/payments"
-  found = column(network.bank.get(path), "reference")
-  expect column(network.ann.get("/shops/{network.anns}{path}"), "reference") == found
-  found
-}
-
-// The ticket's cases, in order of time.
-test "a payment that was keyed by mistake is cancelled, and no other" {
-  with_network(network => {
-    (admin, bank, ann) = (network.admin, network.bank, network.ann)
-    grant_full(ann, network.anns)
-    _ = report(ann, network.anns, "2027-02")
-    for serial in ["T1", "T2"] { _ = place(admin, serial, network.anns) }
-
-    expect pay_in_march(bank, "10T11:00:00", "T2", "p1", 400) == "approved"
-    expect pay_in_march(bank, "10T12:00:00", "T1", "p1", 9_500) == "approved"
-    set_clock("2027-03-10T12:01:00Z")
-    expect cancel(bank, "T1", "p1").status() == 204
-    expect pay_in_march(bank, "10T12:02:00", "T1", "p2", 950) == "approved"
-    expect listed(network, "T1") == ["p2"] and listed(network, "T2") == ["p1"]
-    scenarios.power_loss()
-    scenarios.start([])
-    expect listed(network, "T1") == ["p2"] and listed(network, "T2") == ["p1"]
-
-    set_clock("2027-03-10T13:00:00Z")
-    expect cancel(ann, "T1", "p2").status() == 403
-    expect cancel(anonymous(), "T1", "p2").status() == 401
-    expect listed(network, "T1") == ["p2"]
-    expect cancel(bank, "T1", "p9").status() == 404 and cancel(bank, "T9", "p1").status() == 404
-
-    expect pay_in_march(bank, "10T14:00:00", "T3", "p3", 500) == "no_shop"
-    set_clock("2027-03-10T15:00:00Z")
-    _ = place(admin, "T3", network.anns, "2027-03-02T00:00:00Z")
-    revised = "/terminals/T3/payments?only_revised=true"
-    expect column(bank.get(revised), "reference") == ["p3"]
-    set_clock("2027-03-10T16:00:00Z")
-    expect cancel(bank, "T3", "p3").status() == 204
-    expect column(bank.get(revised), "reference").is_empty()
-
-    expect pay_in_march(bank, "11T12:00:00", "T1", "p4", 300) == "approved"
-    expect pay_in_march(bank, "11T12:00:00", "T1", "p5", 200) == "approved"
-    set_clock("2027-03-18T11:59:59Z")
-    expect cancel(bank, "T1", "p4").status() == 204
-    set_clock("2027-03-18T12:00:01Z")
-    late = cancel(bank, "T1", "p5")
-    expect late.status() == 409 and late.text_at("error") == "too_late"
-    expect listed(network, "T1") == ["p5", "p2"]
-    expect cancel(admin, "T1", "p5").status() == 204
-
-    set_clock("2027-03-25T12:00:00Z")
-    expect cancel(bank, "T1", "p1").status() == 204 and cancel(bank, "T1", "p5").status() == 204
-    expect listed(network, "T1") == ["p2"]
-
-    set_clock("2027-04-01T12:00:00Z")
-    (root, march) = (scenes.log_in("root"), "/shops/{network.anns}/statements/2027-03")
-    expect scenes.amounts(root.put(march, "")) == [1_350, 0, 1_350, 0]
-    lines = root.get("{march}/lines")
-    expect column(lines, "reference") == ["p1", "p2"]
-    expect lines.text_at("items.0.serial") == "T2" and lines.text_at("items.1.serial") == "T1"
-  })
-}
-
-test "a processor has exactly seven days to cancel, from when the payment was made" {
-  with_network(network => {
-    limit = stop_clock(network.admin) - 168h
-    _ = pay(network.admin, "T1", "exactly", time.format(limit))
-    _ = pay(network.admin, "T1", "over", time.format(limit - 1ms))
-    _ = pay(network.admin, "T1", "first", "0000-01-01T00:00:00Z")
-    _ = pay(network.bank, "T1", "ahead", "2027-03-01T09:04:00Z")
-    for reference in ["exactly", "ahead"] {
-      expect cancel(network.bank, "T1", reference).status() == 204
-    }
-
-    for reference in ["over", "first"] {
-      expect cancel(network.bank, "T1", reference).text_at("error") == "too_late"
-    }
-
-    expect column(network.bank.get("/terminals/T1/payments"), "reference") == ["over", "first"]
-  })
-}
-
-test "a cancelled payment that's sent again keeps its first answer, and stays cancelled" {
-  with_network(network => {
-    bank = network.bank
-    grant_full(network.ann, network.anns)
-    _ = place(network.admin, "T1", network.anns)
-    move_clock(1h)
-
-    // A cancellation that comes before its payment isn't remembered.
-    expect cancel(bank, "T1", "p1").status() == 404
-    first = pay(bank, "T1", "p1", half_past)
-    expect first.status() == 201 and listed(network, "T1") == ["p1"]
-
-    expect cancel(bank, "T1", "p1").status() == 204
-    again = pay(bank, "T1", "p1", half_past)
-    expect again.status() == 200 and again.body == first.body
-    expect pay(bank, "T1", "p1", half_past, cents: 95).text_at("error") == "reference_taken"
-    expect listed(network, "T1").is_empty()
-  })
-}
-
-test "cancelled payments take no room on a page" {
-  with_network(network => {
-    _ = place(network.admin, "T1", network.anns)
-    move_clock(1h)
-    for i in 1..=7 {
-      _ = pay(network.bank, "T1", "p{i}", "2027-03-01T09:1{i}:00Z")
-    }
-
-    for i in [1, 4, 6, 7] { _ = cancel(network.bank, "T1", "p{i}") }
-
-    path = "{each("", "/shops/{network.anns}")}/terminals/T1/payments?limit=2"
-    first = network.admin.get(path)
-    expect column(first, "reference") == ["p5", "p3"]
-
-    // The cursor still works once the payment that it stopped at is cancelled.
-    _ = cancel(network.bank, "T1", "p3")
-    last = network.admin.get("{path}&from={first.text_at("next")}")
-    expect column(last, "reference") == ["p2"] and last.json_at("next") == "null"
   })
 }
 

@@ -15,6 +15,14 @@ pub fn set_clock(to: Str) {
   scenarios.move_clock(moment - Moment.from_ms(scenarios.checkpoint().at))
 }
 
+// Returns the exact time of the next few writes. The store's clock stands still through a small
+// step back, and a move shows where it stopped.
+pub fn stop_clock(admin: TestClient) -> Moment {
+  moved = admin.post("/terminals/SPARE/moves", `{"shop":null}`)
+  scenarios.move_clock(-30s)
+  time.parse(moved.text_at("moves.0.at")) else panic("that's a time")
+}
+
 pub fn sign_up(name: Str) -> TestClient { enter("/join", name) }
 
 pub fn log_in(name: Str) -> TestClient { enter("/login", name) }

@@ -1,51 +1,9 @@
 import tasks
-import server/scenarios { Reply, TestClient }
-import ./scenes {
-  amounts, cancel, column, log_in, new_shop, pay, place, report, set_clock, sign_up, with_network,
-}
+import server/scenarios { TestClient }
+import ./scenes { amounts, cancel, column, log_in, pay, place, report, set_clock }
+import ./town { utc, with_town }
 
 with scenarios
-
-// The bakeries A, B and C are Ann's, Bo's and Cy's. They have full acceptance from 1 March, and A
-// has the terminals T1 and T2, and C has T4.
-type Town { admin: TestClient, bank: TestClient, a: Text, b: Text, c: Text }
-
-fn with_town(scene: fn(edit Town)) {
-  with_network(network => {
-    (admin, a, b) = (network.admin, network.anns, network.bos)
-    _ = sign_up("cy")
-    c = new_shop(admin, "cy", 3)
-    for shop in [a, b, c] { scenes.grant_full(admin, shop) }
-    for (serial, shop) in [("T1", a), ("T2", a), ("T4", c)] { _ = place(admin, serial, shop) }
-    var town = Town { admin, bank: network.bank, a, b, c }
-    scene(edit town)
-  })
-}
-
-// Takes a time in 2027, such as "03-10T12:00:00".
-fn utc(at: Str) -> Text { "2027-{at}Z" }
-
-// Moves the clock on, and has the shops send each summary that's due by then.
-fn Town.go_to(edit self, at: Str) {
-  set_clock(utc(at))
-  @admin = log_in("root")
-  @bank = log_in("bank")
-  for shop in [@a, @b, @c] {
-    for month in 2..(at[..2].to_int() else panic("that's a month")) {
-      _ = report(@admin, shop, "2027-{month.zero_pad(2)}")
-    }
-  }
-}
-
-// Makes a payment at that time, and returns its verdict.
-fn Town.pay_at(edit self, at: Str, serial: Str, reference: Str, cents: Int) -> Text {
-  @go_to(at)
-  pay(@bank, serial, reference, utc(at), cents).text_at("decision.verdict")
-}
-
-fn Town.issue(self, shop: Str, month: Str) -> Reply {
-  @admin.put("/shops/{shop}/statements/{month}", "")
-}
 
 test "a statement is issued once its month is over in Paris, and in turn" {
   with_town(town => {
@@ -95,15 +53,6 @@ test "a shop isn't owed what its terminal took while it was lent out" {
     town.go_to("04-01T12:00:00")
     expect amounts(town.issue(town.a, "2027-03")) == [10 + 13, 0, 10 + 13, 0]
     expect amounts(town.issue(town.b, "2027-03")) == [11 + 12, 0, 11 + 12, 0]
-  })
-}
-
-fn Town.get(self, shop: Str, rest: Str) -> Reply { @admin.get("/shops/{shop}/statements{rest}") }
-
-fn Town.lines(self, shop: Str, month: Str) -> List<Text> {
-  listing = @get(shop, "/{month}/lines")
-  List.filled_by(listing.int_at("items.size"), i => {
-    ["kind", "serial", "reference", "cents"].map(it => listing.text_at("items.{i}.{it}")).join(" ")
   })
 }
 
