@@ -1,4 +1,4 @@
-// Cancelling a payment. statements.tests has one that a statement has already credited.
+// Cancelling a payment. adjustments.tests has one that a statement has already credited.
 import time
 import server/scenarios { anonymous, move_clock }
 import ./scenes { amounts, cancel, column, log_in, pay, place, stop_clock, with_network }

@@ -1,3 +1,4 @@
+// Issuing statements and reading them. adjustments.tests has what's reported after one.
 import tasks
 import server/scenarios { TestClient }
 import ./scenes { amounts, cancel, column, log_in, pay, place, report, set_clock }
@@ -56,124 +57,63 @@ test "a shop isn't owed what its terminal took while it was lent out" {
   })
 }
 
-// The ticket's cases 1 to 7, in order of time.
-test "statements follow late payments, moves and sales, and never change" {
+test "a statement has the payments that were made up to the last moment of its month in Paris" {
   with_town(town => {
-    (a, b, c) = (town.a, town.b, town.c)
     expect town.pay_at("03-10T12:00:00", "T1", "p1", 1_000) == "approved"
-    expect town.pay_at("03-10T13:00:00", "T3", "p5", 500) == "no_shop"
-    expect town.pay_at("03-10T14:00:00", "T4", "p6", 600) == "approved"
-    town.go_to("03-11T12:00:00")
-    _ = place(town.admin, "T3", a, utc("03-02T00:00:00"))
-    expect town.pay_at("03-20T12:00:00", "T4", "p7", 900) == "approved"
     expect town.pay_at("03-31T21:59:59", "T2", "p1", 250) == "approved"
-    expect town.issue(a, "2027-03").text_at("error") == "month_not_over"
+    expect town.issue(town.a, "2027-03").text_at("error") == "month_not_over"
     expect town.pay_at("03-31T22:00:00", "T1", "p2", 400) == "approved"
 
     town.go_to("04-01T12:00:00")
-    march = town.issue(a, "2027-03")
-    march_lines = town.get(a, "/2027-03/lines")
+    march = town.issue(town.a, "2027-03")
     expect march.status() == 201 and amounts(march) == [1_250, 0, 1_250, 0]
-    expect town.lines(a, "2027-03") == ["payment T1 p1 1000", "payment T2 p1 250"]
-    expect column(march_lines, "at") == [utc("03-10T12:00:00.000"), utc("03-31T21:59:59.000")]
-    expect amounts(town.issue(c, "2027-03")) == [1_500, 0, 1_500, 0]
-
-    town.go_to("04-03T12:00:00")
-    expect pay(town.bank, "T1", "p3", utc("03-30T12:00:00"), 300).status() == 201
-    again = town.issue(a, "2027-03")
-    expect again.status() == 200 and again.body == march.body
-    expect town.get(a, "/2027-03/lines").body == march_lines.body
-
-    town.go_to("04-05T12:00:00")
-    bought = scenes.sell_to(town.admin, c, "cy", 4, utc("03-15T12:00:00"))
-
-    town.go_to("05-01T12:00:00")
-    april = town.issue(a, "2027-04")
-    expect amounts(april) == [400, 300, 700, 0]
-    expect town.lines(a, "2027-04") == ["late T1 p3 300", "payment T1 p2 400"]
-    expect amounts(town.issue(c, "2027-04")) == [0, -900, 0, 900]
-    expect amounts(town.issue(bought, "2027-04")) == [0, 0, 0, 0]
-    expect town.lines(bought, "2027-04").is_empty()
-
-    town.go_to("05-02T12:00:00")
-    _ = place(town.admin, "T1", b, utc("03-05T12:00:00"))
-
-    town.go_to("06-01T12:00:00")
-    expect amounts(town.issue(a, "2027-05")) == [0, -1_700, 0, 1_700]
-    expect town.lines(a, "2027-05")
-      == ["taken_back T1 p1 -1000", "taken_back T1 p3 -300", "taken_back T1 p2 -400"]
-    expect amounts(town.issue(b, "2027-05")) == [1_700, 0, 1_700, 0]
-    expect amounts(town.issue(c, "2027-05")) == [0, 0, 0, 900]
-    expect not town.get(a, "/2027-05/lines").contains(b)
-    expect not town.get(b, "/2027-05/lines").contains(a)
-
-    scenarios.power_loss()
-    scenarios.start([])
-    expect town.get(a, "/2027-03").body == march.body and town.get(a, "/2027-04").body == april.body
-    expect town.get(a, "/2027-03/lines").body == march_lines.body
-    expect town.lines(a, "2027-04") == ["late T1 p3 300", "payment T1 p2 400"]
-
-    expect town.pay_at("06-10T12:00:00", "T2", "p4", 2_000) == "approved"
-    town.go_to("07-01T12:00:00")
-    expect amounts(town.issue(a, "2027-06")) == [2_000, 0, 300, 0]
-    town.go_to("07-02T12:00:00")
-    _ = place(town.admin, "T1", a, utc("03-05T12:00:00"))
-
-    town.go_to("08-01T12:00:00")
-    expect amounts(town.issue(a, "2027-07")) == [0, 1_700, 1_700, 0]
-    expect town.lines(a, "2027-07") == ["late T1 p1 1000", "late T1 p3 300", "late T1 p2 400"]
-    expect amounts(town.issue(b, "2027-07")) == [0, -1_700, 0, 1_700]
-    skipped = town.issue(b, "2027-06")
-    expect skipped.status() == 409 and skipped.text_at("error") == "month_out_of_turn"
-
-    (ann, bo, anns) = (log_in("ann"), log_in("bo"), "/shops/{a}/statements")
-    expect column(ann.get(anns), "month") == ["2027-07", "2027-06", "2027-05", "2027-04", "2027-03"]
-    expect ann.get("{anns}/2027-03").body == march.body
-    expect ann.get("{anns}/2027-03/lines").body == march_lines.body
-    for caller in [ann, town.bank] {
-      expect caller.put("{anns}/2027-03", "").status() == 403
-      expect caller.get("/statements/2027-03").status() == 403
-    }
-
-    for path in [anns, "{anns}/2027-03", "{anns}/2027-03/lines"] {
-      expect bo.get(path).status() == 404 and town.bank.get(path).status() == 404
-    }
-
-    for rest in ["", "/lines"] {
-      expect bo.get("/shops/{b}/statements/2027-06{rest}").status() == 404
-    }
-
-    transfers = town.admin.get("/statements/2027-03")
-    expect column(transfers, "shop") == [a, c] and transfers.json_at("items.0") == march.body
+    expect town.lines(town.a, "2027-03") == ["payment T1 p1 1000", "payment T2 p1 250"]
+    expect column(town.get(town.a, "/2027-03/lines"), "at")
+      == [utc("03-10T12:00:00.000"), utc("03-31T21:59:59.000")]
   })
 }
 
-test "a payment that's cancelled after its statement is taken back by the next, once" {
+test "a shop's statements are shown to its owner, and to no other owner or processor" {
   with_town(town => {
-    _ = town.pay_at("03-30T12:00:00", "T1", "p1", 9_500)
-    _ = town.pay_at("03-30T12:02:00", "T1", "p2", 950)
+    _ = town.pay_at("03-10T12:00:00", "T1", "p1", 1_000)
     town.go_to("04-01T12:00:00")
     march = town.issue(town.a, "2027-03")
-    expect amounts(march) == [10_450, 0, 10_450, 0]
-    expect cancel(town.bank, "T1", "p1").status() == 204
 
-    // This one comes too late for March, and is cancelled before any statement has it.
-    _ = pay(town.bank, "T1", "p3", utc("03-31T12:00:00"))
-    expect cancel(town.bank, "T1", "p3").status() == 204
-    _ = town.pay_at("04-10T12:00:00", "T1", "p4", 500)
+    (ann, bo, anns) = (log_in("ann"), log_in("bo"), "/shops/{town.a}/statements")
+    expect ann.get("{anns}/2027-03").body == march.body
+    expect ann.get("{anns}/2027-03/lines").body == town.get(town.a, "/2027-03/lines").body
+    for path in [anns, "{anns}/2027-03", "{anns}/2027-03/lines"] {
+      expect bo.get(path).status() == 404 and town.bank.get(path).status() == 404
+    }
+  })
+}
 
+test "only an administrator issues statements, or lists those of a month for the bank" {
+  with_town(town => {
     town.go_to("05-01T12:00:00")
-    expect amounts(town.issue(town.a, "2027-04")) == [500, -9_500, 0, 9_000]
-    expect town.lines(town.a, "2027-04") == ["taken_back T1 p1 -9500", "payment T1 p4 500"]
-    expect town.get(town.a, "/2027-03").body == march.body
-    expect town.lines(town.a, "2027-03") == ["payment T1 p1 9500", "payment T1 p2 950"]
+    march = town.issue(town.a, "2027-03")
+    _ = town.issue(town.b, "2027-04")
+    _ = town.issue(town.c, "2027-03")
+    for caller in [log_in("ann"), town.bank] {
+      expect caller.put("/shops/{town.a}/statements/2027-03", "").status() == 403
+      expect caller.get("/statements/2027-03").status() == 403
+    }
 
-    // A late move doesn't take it back again, or give it to another shop.
-    _ = place(town.admin, "T1", town.b, utc("03-05T12:00:00"))
+    transfers = town.admin.get("/statements/2027-03")
+    expect column(transfers, "shop") == [town.a, town.c]
+    expect transfers.json_at("items.0") == march.body
+  })
+}
+
+test "a month that was skipped has no statement, and can't be given one" {
+  with_town(town => {
     town.go_to("06-01T12:00:00")
-    for shop in [town.a, town.b] { _ = town.issue(shop, "2027-05") }
-    expect town.lines(town.a, "2027-05") == ["taken_back T1 p2 -950", "taken_back T1 p4 -500"]
-    expect town.lines(town.b, "2027-05") == ["payment T1 p2 950", "payment T1 p4 500"]
+    for month in ["2027-03", "2027-05"] { expect town.issue(town.b, month).status() == 201 }
+    skipped = town.issue(town.b, "2027-04")
+    expect skipped.status() == 409 and skipped.text_at("error") == "month_out_of_turn"
+    for rest in ["", "/lines"] {
+      expect log_in("bo").get("/shops/{town.b}/statements/2027-04{rest}").status() == 404
+    }
   })
 }
 
