@@ -1,66 +1,95 @@
-// Tests that try every route, and that crash the server. Each feature's own scenes are beside its
-// routes.
+// Tests that try every route, and that crash the server. Each subject's own scenes are in a file
+// that's named for it.
 import json
 import tasks
 import server/access_test { Customer }
 import server/request_search
-import server/scenarios
+import server/scenarios { TestClient }
 import ./sales { Line }
 import ./scenes { log_in, new_shop, pay, place, report, sign_up, with_network, with_server }
 
 with scenarios
 
+const staff_only: List<Text> = [
+  "PUT DELETE /categories/*",
+  "PUT /trades/*",
+  "POST /shops",
+  "PUT /shops/:id/trade",
+  "POST /shops/:id/closure",
+  "POST /shops/:id/sale",
+  "/terminals/*",
+  "/members/*",
+  "POST /shops/:id/review",
+  "PUT /shops/:id/statements/:month",
+  "GET /statements/:month",
+]
+
+// The next two tests make up requests from the ones that this sends, and from the ids in their
+// replies. So it gives each read something to show, and sends a working request to each route whose
+// body can't be guessed. A leak is recognized by `name`, so that goes in the texts that are saved.
 fn set_up_customer(name: Str) -> Customer {
   scenes.set_clock("2027-02-28T22:00:00Z")  // so that February's statement can have a payment
-  password = "{name} password"
-  change = json.object().put("old_password", password).put("new_password", password)
-  _ = sign_up(name).put("/password", change.finish())
-
+  join_and_change_password(name)
   (admin, owner, spare) = (log_in("root"), log_in(name), log_in(name))
-  _ = admin.put("/categories/bread", `{"class":"eligible"}`)
-  number = name.bytes.sum(b => Int(b))
-  shop = new_shop(admin, name, number)
-  scenes.grant_full(owner, shop)
-  corrected = json.object().put("lines", [Line { category: "{name} pie", cents: 5 }])
-  _ = admin.put("/shops/{shop}/summaries/2027-01", corrected.finish())
 
+  // Customers share a server, so each needs its own SIRETs, terminal and processor.
+  number = name.bytes.sum(b => Int(b))
+  shop = open_accepted_shop(admin, owner, name, number)
   serial = "TERMINAL-{number}"
   _ = place(admin, serial, shop)
   bank = scenes.new_member("bank{number}", "processor")
-  _ = pay(bank, serial, "{name}-dinner", "2027-02-28T22:04:00Z", basket: [("bread", 950)])
 
-  scenes.set_clock("2027-03-01T09:00:00Z")
-  _ = pay(bank, serial, "{name}-lunch", "2027-03-01T09:04:00Z")
-  _ = pay(bank, serial, "{name}-mistake", "2027-03-01T09:03:00Z")
-  expect scenes.cancel(bank, serial, "{name}-mistake").status() == 204
+  take_payments(bank, serial, name)
   expect admin.put("/shops/{shop}/statements/2027-02", "").int_at("payable_cents") == 950
-
-  // These branches end up closed, which leaves their SIRET free for the tests to use.
-  sold = new_shop(admin, name, number + 10_000, "restaurant")
-  bought = scenes.sell_to(admin, sold, name, number + 10_000)
-  closing = json.object().put("at", admin.get("/shops/{bought}").text_at("opened_at"))
-  _ = admin.post("/shops/{bought}/closure", closing.finish())
-  grocer = new_shop(admin, name, number + 10_000, "grocer")
-  _ = admin.post("/shops/{grocer}/closure", `{}`)
+  sell_and_close_branches(admin, name, number + 10_000)
 
   Customer {
     people: [owner],
     staff: [admin, bank],
-    staff_only: [
-      "PUT DELETE /categories/*",
-      "PUT /trades/*",
-      "POST /shops",
-      "PUT /shops/:id/trade",
-      "POST /shops/:id/closure",
-      "POST /shops/:id/sale",
-      "/terminals/*",
-      "/members/*",
-      "POST /shops/:id/review",
-      "PUT /shops/:id/statements/:month",
-      "GET /statements/:month",
-    ],
+    staff_only,
     leavers: [(spare, spare.new_request("POST", "/logout", ""))],
   }
+}
+
+// The old password can't be guessed. The new one is the same, so that the request works again, and
+// so does `log_in`.
+fn join_and_change_password(name: Str) {
+  password = "{name} password"
+  change = json.object().put("old_password", password).put("new_password", password)
+  _ = sign_up(name).put("/password", change.finish())
+}
+
+// The shop is accepted, so that its payments are approved. Returns its id.
+fn open_accepted_shop(admin: TestClient, owner: TestClient, name: Str, number: Int) -> Text {
+  _ = admin.put("/categories/bread", `{"class":"eligible"}`)
+  shop = new_shop(admin, name, number)
+  scenes.grant_full(owner, shop)
+
+  // This correction puts the name in a summary.
+  corrected = json.object().put("lines", [Line { category: "{name} pie", cents: 5 }])
+  _ = admin.put("/shops/{shop}/summaries/2027-01", corrected.finish())
+  shop
+}
+
+// One payment is for February's statement, one isn't on a statement yet, and one is cancelled. This
+// leaves the clock in March.
+fn take_payments(bank: TestClient, serial: Str, name: Str) {
+  _ = pay(bank, serial, "{name}-dinner", "2027-02-28T22:04:00Z", basket: [("bread", 950)])
+  scenes.set_clock("2027-03-01T09:00:00Z")
+  _ = pay(bank, serial, "{name}-lunch", "2027-03-01T09:04:00Z")
+  _ = pay(bank, serial, "{name}-mistake", "2027-03-01T09:03:00Z")
+  expect scenes.cancel(bank, serial, "{name}-mistake").status() == 204
+}
+
+// This shows the tests the other trades, a sale, and a closure with and without a date. The
+// branches end up closed, which leaves their SIRET free for the tests to use.
+fn sell_and_close_branches(admin: TestClient, name: Str, number: Int) {
+  sold = new_shop(admin, name, number, "restaurant")
+  bought = scenes.sell_to(admin, sold, name, number)
+  closing = json.object().put("at", admin.get("/shops/{bought}").text_at("opened_at"))
+  _ = admin.post("/shops/{bought}/closure", closing.finish())
+  grocer = new_shop(admin, name, number, "grocer")
+  _ = admin.post("/shops/{grocer}/closure", `{}`)
 }
 
 test "each route keeps owners apart" {
