@@ -1,27 +1,76 @@
-// Drafts a shop's statement, and saves it in steps. This gathers its payments, and statement.stet
-// works out the rest.
+// Issues a shop's statement. This gathers its payments and saves the result, and statement.stet
+// works out the lines and the amounts.
 import error
 import time { YearMonth }
+import server/http { Request, Response }
+import server/slots
+import ./access { Admin }
 import ./calendar
 import ./payment { decide }
-import ./state { CheckedPayment, LineKey, State }
+import ./state { CheckedPayment, database, LineKey, State }
 import ./statement { Line, Owed, PaymentId, Statement }
 import ./terminal { terminals_sent_to, time_with }
 
+pub type Outcome = issued(Statement) | already_issued(Statement)
+
+// The store drops a change that keeps other writers waiting for long, so this takes three steps:
+// 1. A read drafts the statement and its lines.
+// 2. The lines are saved, in as many changes as they need.
+// 3. A last change saves the statement, which makes its lines count.
+//
+// A crash before the third step leaves lines that have no statement. They're harmless, since lines
+// are only shown or counted by way of their statement, and the next attempt at that month replaces
+// them.
+//
+// `reply` is called inside the last change, so that the store can give its response to a request
+// that repeats an idempotency key. That's why a month that's already issued has one too.
+pub fn issue(
+  admin: Admin,
+  request: Request,
+  id: Str,
+  month: YearMonth,
+  reply: fn(Outcome) -> Response,
+) -> Response {
+  one_at_a_time(() => {
+    now = Moment.from_ms(Clock.now().ms())  // Saved times are in whole milliseconds.
+    match database.read(request, state => plan(state, id, month, now)) {
+      :already_issued(earlier) => {
+        database.write(request, admin, (_, _) => reply(:already_issued(earlier)))
+      }
+      :save(draft) => {
+        draft.save_lines(admin)
+        database.write(request, admin, (state, _) => {
+          draft.save_statement(edit state)
+          reply(:issued(draft.statement))
+        })
+      }
+    }
+  })
+}
+
+// Two drafts for one shop could credit a payment twice, and two for any would take twice the
+// memory. Only `issue` saves a statement, and all its steps run in this one slot. So no statement
+// appears between a draft and its last change, and the panics below that look for one can't happen.
+fn one_at_a_time(work: fn() -> Response fails error.Error) -> Response {
+  slots.run_when_free("statements", () => 1, forever, work)
+    else fail error.new(503, code: "unavailable")
+}
+
+type Plan = save(Draft) | already_issued(Statement)
+
 // A statement that isn't issued yet. `previous` is the month of the one that it follows. An attempt
-// that was cut short may have left lines at the positions before `stale_end`.
-pub data Draft {
+// that was cut short may have left lines at the positions before `leftover_end`.
+data Draft {
   shop_id: Text,
   month: YearMonth,
   previous: YearMonth?,
   statement: Statement,
   lines: List<Line>,
-  stale_end: Int,
+  leftover_end: Int,
 }
 
-// Returns none if the month has been issued already.
-pub fn draft(state: State, id: Str, month: YearMonth, now: Moment) -> Draft? {
-  if state.statements.has((id, month)) { return none }
+fn plan(state: State, id: Str, month: YearMonth, now: Moment) -> Plan {
+  if state.statements.get((id, month)) is some(earlier) { return :already_issued(earlier) }
   shop = error.found(state.shops.get(id))
   calendar.check_over(month, now)
   previous = latest_statement(state, id)
@@ -36,22 +85,29 @@ pub fn draft(state: State, id: Str, month: YearMonth, now: Moment) -> Draft? {
   )
 
   amounts = statement.amounts_of(lines, previous?.1.amounts.debt_cents else 0)
-  last_stale = state.statement_lines.all().under((id, month)).reversed().limit(1).keys().first()
-  Draft {
+  last_leftover = state.statement_lines.all().under((id, month)).reversed().limit(1).keys().first()
+  Plan.save(Draft {
     shop_id: id,
     month,
     previous: previous?.0,
     statement: Statement { name: shop.name, siret: shop.siret, issued_at: now, amounts },
     lines,
-    stale_end: (last_stale?.2 else -1) + 1,
+    leftover_end: (last_leftover?.2 else -1) + 1,
+  })
+}
+
+const lines_per_change = 10_000
+
+// Nobody sees these yet. It goes on past the last line if there are more leftover ones to remove.
+fn Draft.save_lines(self, admin: Admin) {
+  positions = max(@lines.size, @leftover_end)
+  for start in 0..positions by lines_per_change {
+    end = min(start + lines_per_change, positions)
+    database.change(admin, (state, _) => @save_batch(edit state, start, end))
   }
 }
 
-// How many positions `save_lines` has to go through.
-pub fn Draft.positions(self) -> Int { max(@lines.size, @stale_end) }
-
-// Saves the lines at these positions, in place of any stale ones. Nobody sees them yet.
-pub fn Draft.save_lines(self, edit state: State, start: Int, end: Int) {
+fn Draft.save_batch(self, edit state: State, start: Int, end: Int) {
   if state.statements.has((@shop_id, @month)) { panic("statements are issued one at a time") }
   for position in start..end {
     invariant every key: LineKey {
@@ -67,8 +123,7 @@ pub fn Draft.save_lines(self, edit state: State, start: Int, end: Int) {
   }
 }
 
-// Saves the statement, which makes its lines count.
-pub fn Draft.issue(self, edit state: State) {
+fn Draft.save_statement(self, edit state: State) {
   if latest_statement(state, @shop_id)?.0 != @previous {
     panic("statements are issued one at a time")
   }

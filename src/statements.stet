@@ -4,7 +4,6 @@ import json { Json }
 import system
 import time { YearMonth }
 import server/http { Request, Response, SignedIn }
-import server/slots
 import server/verbs { Verbs }
 import ./access { Admin, Role }
 import ./paging { Listing, Wanted }
@@ -50,34 +49,11 @@ fn view(id: Str, month: YearMonth, issued: Statement) -> StatementView {
   }
 }
 
-const lines_per_change = 10_000
-
-// The store drops a change that keeps other writers waiting for long. So the statement is drafted
-// in a read, its lines are saved in batches, and a last change issues it.
 fn issue(admin: Admin, request: Request, id: Str, month: YearMonth) -> Response {
-  one_at_a_time(() => {
-    now = Moment.from_ms(Clock.now().ms())  // Saved times are in whole milliseconds.
-    drafted = database.read(request, state => settlement.draft(state, id, month, now))
-    if drafted is some(draft) {
-      for start in 0..draft.positions() by lines_per_change {
-        end = min(start + lines_per_change, draft.positions())
-        database.change(admin, (state, _) => draft.save_lines(edit state, start, end))
-      }
-    }
-
-    database.write(request, admin, (state, _) => {
-      if drafted is some(draft) { draft.issue(edit state) }
-      issued = state.statements.get((id, month)) else panic("no statement is ever removed")
-      http.json_of(if drafted is none { 200 } else { 201 }, view(id, month, issued))
-    })
+  settlement.issue(admin, request, id, month, outcome => match outcome {
+    :issued(statement) => http.json_of(201, view(id, month, statement))
+    :already_issued(statement) => http.json_of(200, view(id, month, statement))
   })
-}
-
-// Two drafts for one shop could credit a payment twice, and two for any would take twice the
-// memory.
-fn one_at_a_time(work: fn() -> Response fails error.Error) -> Response {
-  slots.run_when_free("statements", () => 1, forever, work)
-    else fail error.new(503, code: "unavailable")
 }
 
 fn list_for_shop(
