@@ -28,11 +28,8 @@ pub type Processor = verbs.HasRole<Text, 1>
 
 pub fn is_admin(caller: SignedIn<Text>) -> Bool { caller.role >= Role.admin.rank }
 
-// An administrator may record a payment of any age, as after a long breakdown.
-pub fn may_record_late(tx: Tx) -> Bool { tx.role >= Role.admin.rank }
-
-// An administrator may also cancel one of any age.
-pub fn may_cancel_late(tx: Tx) -> Bool { tx.role >= Role.admin.rank }
+// An administrator may record or cancel a payment of any age, as after a long breakdown.
+pub fn may_be_late(tx: Tx) -> Bool { tx.role >= Role.admin.rank }
 
 // Only a chief makes an administrator. Whose role may be changed is left to `members.as_staff`.
 pub fn check_may_give(tx: Tx, role: Role) {

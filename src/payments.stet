@@ -1,4 +1,4 @@
-// The routes that check payments, cancel them and list them.
+// The routes that record payments, cancel them and list them.
 import error
 import json { Json }
 import server/http { Request, Response, SignedIn }
@@ -14,20 +14,23 @@ import ./terminal { Serial, time_with }
 pub fn add_routes(edit router: http.Router<Text>) {
   router.read("GET /terminals/:serial/payments", list_for_terminal)
   router.read("GET /shops/:id/terminals/:serial/payments", list_for_shop)
-  router.write("DELETE /terminals/:serial/payments/:reference", delete)
+  router.write("DELETE /terminals/:serial/payments/:reference", cancel)
   router.with(http.Options { max_body: 1 << 20 }, group => {
-    group.write("PUT /terminals/:serial/payments/:reference", check)
+    group.write("PUT /terminals/:serial/payments/:reference", record)
   })
 }
 
 // How far a terminal's clock may run ahead of the server's.
 const max_clock_skew = 5m
 
-// How long a processor has to send a payment.
-const max_delay = 24h * 7
+// How long a processor has to send a payment or to cancel it, from when it was made.
+const max_age = 24h * 7
 
-// How long it has to cancel one, from when the payment was made.
-const time_to_cancel = 24h * 7
+fn check_in_time(made_at: Moment, now: Moment, may_be_late: Bool) {
+  if now > made_at + max_age and not may_be_late {
+    fail error.conflict("the payment is over seven days old", code: "too_late")
+  }
+}
 
 // `decision` is the answer that was given. `revised` is what it would be now, if that's different.
 data PaymentView { reference: Text, at: Moment, cents: Int, decision: Decision, revised: Decision? }
@@ -47,7 +50,7 @@ fn view(state: State, serial: Str, reference: Str, checked: CheckedPayment) -> P
 // `lines` is the basket, which only matters at a shop that's limited to eligible items.
 data NewPayment is Json { at: Moment, cents: Amount, lines: Lines = [] }
 
-fn check(
+fn record(
   processor: Processor,
   request: Request,
   serial: Serial,
@@ -55,38 +58,57 @@ fn check(
   new: NewPayment,
 ) -> Response {
   database.write(request, processor.caller, (state, tx) => {
-    if state.payments.get((serial, reference)) is some(earlier) {
-      if earlier.payment.at != new.at or earlier.payment.cents != new.cents {
-        fail error.conflict("another payment has that reference", code: "reference_taken")
-      }
+    key: PaymentKey = (serial, reference)
 
+    // A retry gets its first answer at any age, so this comes before the limits on its time.
+    if find_retried(state, key, new) is some(earlier) {
       return http.json_of(200, view(state, serial, reference, earlier))
     }
 
-    if new.at > tx.now + max_clock_skew {
-      fail error.with_field(error.bad_request("can't be in the future"), "at")
-    }
-
-    if new.at < tx.now - max_delay and not access.may_record_late(tx) {
-      fail error.conflict("the payment is over seven days old", code: "too_late")
-    }
-
-    eligible_cents = sales.mix_of(new.lines, state.categories).eligible_cents
-    payment = Payment { at: new.at, cents: new.cents, eligible_cents }
-    checked = CheckedPayment { payment, decision: decide(state, serial, payment) }
-    state.payments.insert((serial, reference), checked)
+    checked = save_new(edit state, key, new, tx.now, access.may_be_late(tx))
     http.json_of(201, view(state, serial, reference, checked))
   })
 }
 
-fn delete(
+// Returns none if the reference is new, and fails if a different payment has it.
+fn find_retried(state: State, key: PaymentKey, new: NewPayment) -> CheckedPayment? {
+  earlier = try state.payments.get(key)
+  if earlier.payment.at != new.at or earlier.payment.cents != new.cents {
+    fail error.conflict("another payment has that reference", code: "reference_taken")
+  }
+
+  earlier
+}
+
+// Judges a payment whose reference is new, and saves it with its decision.
+fn save_new(
+  edit state: State,
+  key: PaymentKey,
+  new: NewPayment,
+  now: Moment,
+  may_be_late: Bool,
+) -> CheckedPayment {
+  if new.at > now + max_clock_skew {
+    fail error.with_field(error.bad_request("can't be in the future"), "at")
+  }
+
+  check_in_time(new.at, now, may_be_late)
+
+  eligible_cents = sales.mix_of(new.lines, state.categories).eligible_cents
+  payment = Payment { at: new.at, cents: new.cents, eligible_cents }
+  checked = CheckedPayment { payment, decision: decide(state, key.0, payment) }
+  state.payments.insert(key, checked)
+  checked
+}
+
+fn cancel(
   processor: Processor,
   request: Request,
   serial: Serial,
   reference: Reference,
 ) -> Response {
   database.write(request, processor.caller, (state, tx) => {
-    mark_cancelled(edit state, (serial, reference), tx.now, access.may_cancel_late(tx))
+    mark_cancelled(edit state, (serial, reference), tx.now, access.may_be_late(tx))
     http.empty(204)
   })
 }
@@ -102,10 +124,7 @@ fn mark_cancelled(edit state: State, key: PaymentKey, now: Moment, may_be_late: 
 
   checked = error.found(state.payments.get(key))
   if checked.is_cancelled { return }
-  if now > checked.payment.at + time_to_cancel and not may_be_late {
-    fail error.conflict("the payment is over seven days old", code: "too_late")
-  }
-
+  check_in_time(checked.payment.at, now, may_be_late)
   state.payments.put(key, CheckedPayment { ..checked, is_cancelled: true })
 }
 
